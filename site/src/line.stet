@@ -1,0 +1,113 @@
+// The flying line and its reel. Each length in the air is a cord with a bead at its far end, and a
+// bead feels only the two lengths beside it. That's why the line sags, and why a tug arrives late.
+import ./air { Air }
+import ./bead { Bead }
+import ./cord { Cord, Pull }
+import ./vector { Vector }
+
+pub const total_lengths = 40
+
+// With less than this in the air, the kite would be on top of the flyer.
+pub const fewest_in_air = 10
+
+pub type Lengths = Int where fewest_in_air <= it <= total_lengths
+
+// The line is heavy and springy, so that a tug is slow enough to watch: 70 m a second.
+const one_length = Cord { length: 1.0, stiffness: 650.0, damping: 2.7 }
+const length_mass = 0.133
+const length_drag = 0.021
+
+// The reel turns by a notch in each tick, which is four lengths a second.
+const notches_per_length = 75
+
+// The reel gives line only while it's pulled this hard, so that loose line doesn't pile up.
+const reel_friction = 20.0
+
+// `pull` is what the length does to its nearer end.
+pub data Length { far_end: Bead, pull: Pull = Pull {} }
+
+// `in_air` runs from the hand to the bridle's knot. Its first length may be partly wound in, by
+// `wound_notches`, and counts as in the air until all of it is on the reel.
+pub type Line { pub readonly on_reel: Int, pub readonly in_air: List<Length>, wound_notches: Int }
+  claim @on_reel + @in_air.size == total_lengths
+  claim @on_reel >= 0 and @in_air.size >= fewest_in_air
+  claim 0 <= @wound_notches < notches_per_length
+
+// A straight line from the hand, where `step` is the span of each length.
+pub fn Line.new(lengths: Lengths, hand: Vector, step: Vector) -> Line {
+  claim result.in_air.size == lengths
+
+  in_air = List.filled_by(lengths, i => {
+    Length { far_end: Bead { position: hand + step * F64(i + 1) } }
+  })
+
+  Line { on_reel: total_lengths - lengths, in_air, wound_notches: 0 }
+}
+
+pub fn Line.knot(self) -> Bead { @in_air[@in_air.size - 1].far_end }
+pub fn Line.pull_at_hand(self) -> Pull { @in_air[0].pull }
+pub fn Line.pull_at_kite(self) -> Pull { @in_air[@in_air.size - 1].pull }
+
+// Turns the reel by one notch, toward having `wanted` lengths in the air.
+pub fn Line.turn_reel(edit self, wanted: Lengths, hand: Bead) {
+  claim (@in_air.size - wanted).abs() <= (old @in_air.size - wanted).abs()
+  claim (@notches_in_air() - old @notches_in_air()).abs() <= 1
+  claim if old @in_air.size > wanted { @notches_in_air() == old @notches_in_air() - 1 }
+
+  if @in_air.size > wanted {
+    @wind_in()
+  } else if @pull_at_hand().tension > reel_friction {
+    if @wound_notches > 0 { @wound_notches -= 1 } else if @in_air.size < wanted { @let_out(hand) }
+  }
+}
+
+spec fn Line.notches_in_air(self) -> Int { @in_air.size * notches_per_length - @wound_notches }
+
+fn Line.wind_in(edit self) {
+  require @in_air.size > fewest_in_air
+
+  @wound_notches += 1
+  if @wound_notches == notches_per_length {
+    _ = @in_air.remove(0)
+    @on_reel += 1
+    @wound_notches = 0
+  }
+}
+
+// The new length starts at the hand, already moving with the line that draws it out.
+fn Line.let_out(edit self, hand: Bead) {
+  require @on_reel > 0
+
+  far_end = Bead { position: hand.position, velocity: @in_air[0].far_end.velocity }
+  @in_air.insert(0, Length { far_end, pull: @pull_at_hand() })
+  @on_reel -= 1
+  @wound_notches = notches_per_length - 1
+}
+
+// The part of the first length that's off the reel. A shorter cord is stiffer, up to what a tick
+// can follow.
+fn Line.first_cord(self) -> Cord {
+  share = 1.0 - F64(@wound_notches) / F64(notches_per_length)
+  Cord {
+    ..one_length,
+    length: one_length.length * share,
+    stiffness: one_length.stiffness / max(share, 0.15),
+  }
+}
+
+// Moves on by one tick, held by `hand` at one end and pulled by the bridle at the other.
+pub fn Line.advance(edit self, hand: Bead, from_bridle: Vector, air: Air) {
+  claim @on_reel == old @on_reel
+
+  @in_air[0].pull = @first_cord().pull(hand, @in_air[0].far_end)
+  for i in 1..@in_air.size {
+    @in_air[i].pull = one_length.pull(@in_air[i - 1].far_end, @in_air[i].far_end)
+  }
+
+  for i in 0..@in_air.size {
+    outward = if i + 1 < @in_air.size { @in_air[i + 1].pull.force } else { from_bridle }
+    edit length = @in_air[i]
+    drag = length.far_end.drag_in(air.wind_at(length.far_end.position), length_drag)
+    length.far_end.advance(outward - length.pull.force + drag, length_mass)
+  }
+}
