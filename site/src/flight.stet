@@ -1,0 +1,112 @@
+// The whole flight, from the hand to the tip of the tail.
+import math { tau }
+import ./air { Air, Wind }
+import ./bead { Bead, tick }
+import ./bridle { Bridle, Leg }
+import ./cord { Pull }
+import ./disk { Disk, Load, radius }
+import ./hand { Reach, resting_place }
+import ./line { Lengths, Line }
+import ./sail { Airflow }
+import ./tail { Tail, tail_root }
+import ./trim { Trim }
+import ./vector { Vector }
+
+// A friend holds the kite up on a hillock, this many radians above the horizon, and lets go.
+const launch_elevation = 0.55
+const launch_pitch = 0.45
+
+// How the grass holds up a point of the rim, and how it slows one.
+const grass_stiffness = 500.0
+const grass_damping = 12.0
+
+// Everything that the flyer chooses, apart from where the hand is.
+pub data Setup { trim: Trim = Trim {}, wind: Wind = :steady, lengths: Lengths = 20 }
+
+pub type Flight {
+  pub readonly air: Air,
+  pub readonly hand: Bead,
+  pub readonly line: Line,
+  pub readonly bridle: Bridle,
+  pub readonly disk: Disk,
+  pub readonly tail: Tail,
+  pub readonly ticks: Int = 0,
+  pub readonly is_down: Bool = false,
+}
+
+// A kite that has just been let go, a little to one side of the wind.
+pub fn Flight.new(setup: Setup) -> Flight {
+  claim result.line.in_air.size == setup.lengths and not result.is_down
+
+  step = Vector { x: -0.12, y: launch_elevation.sin(), z: launch_elevation.cos() } * 1.06
+  line = Line(setup.lengths, resting_place, step)
+  bridle = Bridle(setup.trim.knot)
+  var disk = Disk.pitched(Vector {}, launch_pitch)
+  disk.position = line.knot().position - disk.arm_to(bridle.taut_knot())
+  tail = Tail(setup.trim.tail, disk)
+  Flight { air: Air(setup.wind), hand: Bead { position: resting_place }, line, bridle, disk, tail }
+}
+
+pub fn Flight.seconds(self) -> F64 { F64(@ticks) * tick }
+
+pub fn Flight.airflow(self) -> Airflow {
+  claim identical(result.passing, @air.wind_at(@disk.position) - @disk.velocity)
+
+  Airflow(@air.wind_at(@disk.position), @disk)
+}
+
+pub fn Flight.pull_of(self, leg: Leg) -> Pull { @bridle.pull(leg, @disk, @line.knot()) }
+
+// Moves everything on by one tick.
+pub fn Flight.advance(edit self, setup: Setup, reach: Reach) {
+  claim @line.on_reel + @line.in_air.size == 40
+
+  @follow(setup)
+  @hand = hand.moved(@hand, reach, @line.pull_at_hand().force)
+
+  airflow = @airflow()
+  var load = if @is_down {
+    grass_load(@disk)
+  } else {
+    airflow.load_on(@disk, setup.trim.bow_share())
+  }
+
+  var on_knot = Vector {}
+  for leg in Leg.all {
+    force = @pull_of(leg).force
+    load.add(force, @disk.arm_to(leg.anchor))
+    on_knot -= force
+  }
+
+  flutter = if @is_down { 0.0 } else { airflow.passing.length() }
+  load.add(@tail.advance(@disk, flutter, @air), @disk.arm_to(tail_root))
+  @line.advance(@hand, on_knot, @air)
+  @disk.advance(load)
+  @is_down = @is_down or lowest_height(@disk) <= 0.0
+  @ticks += 1
+}
+
+fn Flight.follow(edit self, setup: Setup) {
+  @air.advance(setup.wind)
+  @line.turn_reel(setup.lengths, @hand)
+  @bridle.slide_toward(setup.trim.knot)
+  @tail.trim_to(setup.trim.tail, @disk)
+}
+
+// The height of the lowest point of the rim.
+fn lowest_height(disk: Disk) -> F64 { disk.position.y - radius * disk.back.x.hypot(disk.back.z) }
+
+// A kite that's down is out of the wind. It topples, and comes to rest on eight points of its rim.
+fn grass_load(disk: Disk) -> Load {
+  var load = Load {}
+  for i in 0..8 {
+    angle = tau * F64(i) / 8.0
+    point = disk.bead_at(Vector { x: angle.cos(), y: angle.sin() } * radius)
+    if point.position.y < 0.0 {
+      support = Vector { y: -point.position.y * grass_stiffness }
+      load.add(support - point.velocity * grass_damping, point.position - disk.position)
+    }
+  }
+
+  load
+}

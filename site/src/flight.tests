@@ -1,0 +1,81 @@
+fn fly(edit flight: Flight, seconds: F64, setup: Setup, reach: Reach = Reach()) {
+  for _ in 0..(seconds / tick).round().to_int_clamped() { flight.advance(setup, reach) }
+}
+
+fn settled(setup: Setup) -> Flight {
+  var flight = Flight(setup)
+  fly(edit flight, 25.0, setup)
+  flight
+}
+
+test "the kite climbs from its launch, and hangs on three taut legs without stalling" {
+  expect Flight(Setup {}).disk.position.y < 15.0
+  flight = settled(Setup {})
+  expect 21.0 < flight.disk.position.y < 24.0 and flight.disk.position.x.abs() < 1.5
+  expect Leg.all.all(leg => flight.pull_of(leg).tension > 0.0)
+  expect 8.0 < flight.airflow().angle < 16.0
+}
+
+// The seconds until a full pull has changed the pull at the kite by more than `newtons`, compared
+// with a flight that's left alone.
+fn tug_delay(lengths: Lengths, newtons: F64) -> F64 {
+  setup = Setup { lengths }
+  var alone = settled(setup), tugged = settled(setup)
+  start = alone.seconds()
+  while (tugged.line.pull_at_kite().tension - alone.line.pull_at_kite().tension).abs() <= newtons {
+    alone.advance(setup, Reach())
+    tugged.advance(setup, Reach(pull: 1.0))
+  }
+
+  alone.seconds() - start
+}
+
+test "a tug arrives late, and twice as late on twice the line" {
+  expect tug_delay(20, 20.0).is_near(0.28, 0.04)
+  expect tug_delay(40, 20.0).is_near(0.57, 0.06)
+}
+
+test "nothing of a tug skips a length" (lengths: Lengths) {
+  expect tug_delay(lengths, 0.0) > F64(lengths - 1) * tick
+}
+
+test "letting go after a pull slackens a leg of the bridle" {
+  var flight = settled(Setup {})
+  fly(edit flight, 1.0, Setup {}, Reach(pull: 1.0))
+  var has_gone_slack = false
+  for _ in 0..600 {
+    flight.advance(Setup {}, Reach(pull: -0.6))
+    if Leg.all.any(leg => flight.pull_of(leg).tension == 0.0) { has_gone_slack = true }
+  }
+
+  expect has_gone_slack
+}
+
+test "in still air the kite comes down and lies flat, but reeling in holds it up" {
+  still = Setup { wind: :still, lengths: 40 }
+  var idle = Flight(still), reeled = Flight(still)
+  fly(edit idle, 7.0, still)
+  fly(edit reeled, 7.0, Setup { ..still, lengths: 10 })
+  expect reeled.disk.position.y > idle.disk.position.y + 3.0
+
+  fly(edit idle, 25.0, still)
+  expect idle.is_down and idle.disk.position.y.abs() < 0.1 and idle.disk.back.y.abs() > 0.99
+}
+
+type Tenths = Int where -10 <= it <= 10
+
+// Nothing in the flight is further from the flyer than a badly stretched line could reach.
+fn is_sound(flight: Flight) -> Bool {
+  beads = flight.line.in_air.map(length => length.far_end) + flight.tail.ribbons
+  beads.all(bead => bead.position.length() < 120.0 and bead.velocity.length() < 150.0)
+    and flight.disk.position.y > -0.5
+    and flight.disk.spin.length() < 30.0
+}
+
+test "no handling makes the flight blow up" (first: Setup, moves: List<(Setup, Tenths, Tenths)>) {
+  var flight = Flight(first)
+  for (setup, pull, step) in moves {
+    fly(edit flight, 0.7, setup, Reach(pull: F64(pull) / 10.0, step: F64(step) / 10.0))
+    expect is_sound(flight)
+  }
+}

@@ -1,0 +1,33 @@
+// The flyer's hand. It's on a springy arm, so the line can pull it back.
+import ./bead { Bead, tick }
+import ./vector { Vector }
+
+pub const resting_place = Vector { y: 1.5 }
+
+// How far the hand goes for a full pull, which includes a step back, and for a full step aside.
+const full_pull = Vector { y: -0.45, z: -2.3 }
+const full_step = Vector { x: 2.2 }
+
+const arm_stiffness = 360.0
+const arm_damping = 36.0
+
+// What the flyer means to do. `pull` is 1 for a full pull and negative for giving slack, and `step`
+// is 1 for a full step to the right.
+pub type Reach { pub readonly pull: F64 = 0.0, pub readonly step: F64 = 0.0 }
+
+pub fn Reach.new(pull: F64 = 0.0, step: F64 = 0.0) -> Reach {
+  Reach { pull: pull.clamp(-0.6, 1.0), step: step.clamp(-1.0, 1.0) }
+}
+
+// Returns the hand one tick later, drawn between where it's meant to be and the pull of the line.
+pub fn moved(hand: Bead, reach: Reach, from_line: Vector) -> Bead {
+  aim = resting_place + full_pull * reach.pull + full_step * reach.step
+  velocity = ((aim - hand.position) * arm_stiffness + from_line) / arm_damping
+  Bead { position: hand.position + velocity * tick, velocity }
+}
+
+test "the hand goes no further than a full pull, and gives way to the line" {
+  var hand = Bead { position: resting_place }
+  for _ in 0..600 { hand = moved(hand, Reach(pull: 5.0), Vector { z: 180.0 }) }
+  expect (hand.position - Vector { y: 1.05, z: -1.8 }).length() < 1e-6
+}
