@@ -1,4 +1,5 @@
 // The wind over the field.
+import math { pi }
 import ./bead { tick }
 import ./vector { Vector }
 
@@ -15,14 +16,29 @@ const clear_height = 12.0
 // The seconds in which the air makes most of a change to another wind.
 const settling_time = 1.5
 
-pub type Air { speed: F64, seconds: F64 = 0.0, pub readonly aloft: Vector }
+// A puff comes from the side, at this share of the wind's speed. The next can't follow too soon.
+const puff_strength = 0.4
+const puff_seconds = 2.5
+const seconds_between_puffs = 7.0
+
+pub type Air { speed: F64, seconds: F64 = 0.0, last_puff: F64? = none, pub readonly aloft: Vector }
 
 pub fn Air.new(wind: Wind) -> Air { Air { speed: wind.speed, aloft: gusting(wind.speed, 0.0) } }
 
 pub fn Air.advance(edit self, wind: Wind) {
   @seconds += tick
   @speed += (wind.speed - @speed) * tick / settling_time
-  @aloft = gusting(@speed, @seconds)
+  @aloft = gusting(@speed, @seconds) + Vector { x: @speed * @puff_share() }
+}
+
+pub fn Air.start_puff(edit self) {
+  if @last_puff is some(start) and @seconds - start < seconds_between_puffs { return }
+  @last_puff = @seconds
+}
+
+fn Air.puff_share(self) -> F64 {
+  age = @seconds - (@last_puff else return 0.0)
+  if age < puff_seconds { puff_strength * (pi * age / puff_seconds).sin() } else { 0.0 }
 }
 
 pub fn Air.wind_at(self, place: Vector) -> Vector {
@@ -44,4 +60,15 @@ test "the wind is weaker near the ground, and dies away gradually" {
   expect 2.0 < air.aloft.length() < 3.0
   for _ in 0..3000 { air.advance(:still) }
   expect air.aloft.length() < 0.01
+}
+
+test "a puff swells and passes, and asking again doesn't prolong it" {
+  var air = Air(:steady), crosswinds = List<F64>()
+  for _ in 0..1500 {
+    air.start_puff()
+    air.advance(:steady)
+    crosswinds.push(air.aloft.x)
+  }
+
+  expect crosswinds[375].is_near(2.0, 0.3) and crosswinds[750..].all(speed => speed.abs() < 0.3)
 }

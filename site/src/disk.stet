@@ -5,12 +5,12 @@ import ./vector { Vector }
 pub const radius = 2.0
 
 // The mass includes the air that the paper carries along, so it's more than the weight suggests.
-const mass = 7.5
-const inertia = 8.0
-const weight = Vector { y: -18.0 }
+const mass = 7.35
+const inertia = 7.2
+const weight = Vector { y: -19.4 }
 
 // The weight hangs behind the middle, which brings the nose back up after a swoop.
-const balance_point = Vector { y: -0.53 }
+const balance_point = Vector { y: -0.495 }
 
 // `nose` and `back` have a length of one and are at right angles. The back is the side that faces
 // away from the flyer. A point *on the disk* is measured from its middle, with x to its right, y to

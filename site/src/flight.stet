@@ -13,8 +13,8 @@ import ./trim { Trim }
 import ./vector { Vector }
 
 // A friend holds the kite up on a hillock, this many radians above the horizon, and lets go.
-const launch_elevation = 0.55
-const launch_pitch = 0.45
+const launch_elevation = 0.62
+const launch_pitch = 0.65
 
 // How the grass holds up a point of the rim, and how it slows one.
 const grass_stiffness = 500.0
@@ -30,6 +30,7 @@ pub type Flight {
   pub readonly bridle: Bridle,
   pub readonly disk: Disk,
   pub readonly tail: Tail,
+  pub readonly trim: Trim,
   pub readonly ticks: Int = 0,
   pub readonly is_down: Bool = false,
 }
@@ -38,13 +39,21 @@ pub type Flight {
 pub fn Flight.new(setup: Setup) -> Flight {
   claim result.line.in_air.size == setup.lengths and not result.is_down
 
-  step = Vector { x: -0.12, y: launch_elevation.sin(), z: launch_elevation.cos() } * 1.06
+  step = Vector { x: -0.12, y: launch_elevation.sin(), z: launch_elevation.cos() } * 1.15
   line = Line(setup.lengths, resting_place, step)
   bridle = Bridle(setup.trim.knot)
   var disk = Disk.pitched(Vector {}, launch_pitch)
   disk.position = line.knot().position - disk.arm_to(bridle.taut_knot())
   tail = Tail(setup.trim.tail, disk)
-  Flight { air: Air(setup.wind), hand: Bead { position: resting_place }, line, bridle, disk, tail }
+  Flight {
+    air: Air(setup.wind),
+    hand: Bead { position: resting_place },
+    line,
+    bridle,
+    disk,
+    tail,
+    trim: setup.trim,
+  }
 }
 
 pub fn Flight.seconds(self) -> F64 { F64(@ticks) * tick }
@@ -65,11 +74,7 @@ pub fn Flight.advance(edit self, setup: Setup, reach: Reach) {
   @hand = hand.moved(@hand, reach, @line.pull_at_hand().force)
 
   airflow = @airflow()
-  var load = if @is_down {
-    grass_load(@disk)
-  } else {
-    airflow.load_on(@disk, setup.trim.bow_share())
-  }
+  var load = if @is_down { grass_load(@disk) } else { airflow.load_on(@disk, @trim.bow_share()) }
 
   var on_knot = Vector {}
   for leg in Leg.all {
@@ -87,10 +92,14 @@ pub fn Flight.advance(edit self, setup: Setup, reach: Reach) {
 }
 
 fn Flight.follow(edit self, setup: Setup) {
+  // Left alone, a dance takes half a minute to grow. A puff shows at once how a new trim behaves.
+  if setup.trim != @trim { @air.start_puff() }
+  @trim = setup.trim
+
   @air.advance(setup.wind)
   @line.turn_reel(setup.lengths, @hand)
-  @bridle.slide_toward(setup.trim.knot)
-  @tail.trim_to(setup.trim.tail, @disk)
+  @bridle.slide_toward(@trim.knot)
+  @tail.trim_to(@trim.tail, @disk)
 }
 
 // The height of the lowest point of the rim.

@@ -9,7 +9,7 @@ fn settled(setup: Setup) -> Flight {
 }
 
 test "the kite climbs from its launch, and hangs on three taut legs without stalling" {
-  expect Flight(Setup {}).disk.position.y < 15.0
+  expect Flight(Setup {}).disk.position.y < 16.0
   flight = settled(Setup {})
   expect 21.0 < flight.disk.position.y < 24.0 and flight.disk.position.x.abs() < 1.5
   expect Leg.all.all(leg => flight.pull_of(leg).tension > 0.0)
@@ -54,11 +54,11 @@ test "letting go after a pull slackens a leg of the bridle" {
 test "in still air the kite comes down and lies flat, but reeling in holds it up" {
   still = Setup { wind: :still, lengths: 40 }
   var idle = Flight(still), reeled = Flight(still)
-  fly(edit idle, 7.0, still)
-  fly(edit reeled, 7.0, Setup { ..still, lengths: 10 })
+  fly(edit idle, 4.0, still)
+  fly(edit reeled, 4.0, Setup { ..still, lengths: 10 })
   expect reeled.disk.position.y > idle.disk.position.y + 3.0
 
-  fly(edit idle, 25.0, still)
+  fly(edit idle, 30.0, still)
   expect idle.is_down and idle.disk.position.y.abs() < 0.1 and idle.disk.back.y.abs() > 0.99
 }
 

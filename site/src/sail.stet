@@ -8,11 +8,14 @@ import ./vector { Vector }
 pub const stall_angle = 28.0
 const deep_stall_angle = 36.0
 
+// Below this many degrees the paper flaps.
+const flapping_angle = 9.5
+
 // How hard the air presses, as a share of its full pressure, at the brink of a stall and beyond it.
 const peak_pressure = 1.3
 const stalled_pressure = 0.95
 
-const skin_friction = 0.05
+const skin_friction = 0.057
 
 // Half of the air's density, times the area of the paper.
 const air_grip = 0.6 * pi * radius * radius
@@ -22,7 +25,7 @@ const air_grip = 0.6 * pi * radius * radius
 const pressure_lead = 0.51
 
 // Spars and paper that stand out of the disk's plane act as a keel, which is behind the middle.
-const keel_point = Vector { y: -0.4 }
+const keel_point = Vector { y: -0.415 }
 
 // `angle` is between the paper and the passing air, in degrees. It's negative if the air is on the
 // kite's back.
@@ -72,10 +75,10 @@ pub fn Airflow.load_on(self, disk: Disk, bow: F64) -> Load {
 
   // Air from one side pushes on the keel, and gets under that side of a bowed kite.
   sideslip = @passing.dot(disk.right()) * grip
-  load.add(disk.right() * (sideslip * (0.2 + 0.25 * bow)), disk.arm_to(keel_point))
-  load.torque += disk.nose * (sideslip * 0.255 * bow)
+  load.add(disk.right() * (sideslip * (0.246 + 0.18 * bow)), disk.arm_to(keel_point))
+  load.torque += disk.nose * (sideslip * 0.285 * bow)
 
-  load.torque -= spin_drag(disk, speed, bow)
+  load.torque -= spin_drag(disk, speed, bow) + @nod_drag(disk) * grip
   load
 }
 
@@ -83,5 +86,11 @@ pub fn Airflow.load_on(self, disk: Disk, bow: F64) -> Load {
 fn spin_drag(disk: Disk, airspeed: F64, bow: F64) -> Vector {
   tilting = disk.spin.flattened(disk.back)
   wheeling = disk.spin - tilting
-  (tilting * 0.126 + wheeling * 0.058) * (air_grip * (airspeed + 1.0) * (1.0 - 0.8 * bow))
+  (tilting * 0.095 + wheeling * 0.018) * (air_grip * (airspeed + 1.0) * (1.0 - 0.87 * bow))
+}
+
+// Paper that's pressed tight resists a nod. With the air nearly edge on it flaps, which feeds one.
+fn Airflow.nod_drag(self, disk: Disk) -> Vector {
+  tightness = ((@angle.abs() - flapping_angle) / 4.0).clamp(-0.35, 1.0)
+  disk.right() * (disk.spin.dot(disk.right()) * tightness * 0.3)
 }

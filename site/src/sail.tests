@@ -41,8 +41,8 @@ test "a kite that drifts with the wind feels nothing" {
 
 test "lift grows up to the stall, and then drops" {
   // At 14 degrees the paper takes 0.65 of 188.5 N, less a little for tilt and friction.
-  expect lift_at(14.0).is_near(116.7, 0.1)
-  expect lift_at(-14.0).is_near(-116.7, 0.1)
+  expect lift_at(14.0).is_near(116.4, 0.1)
+  expect lift_at(-14.0).is_near(-116.4, 0.1)
   expect lift_at(14.0) < lift_at(27.0) < lift_at(28.0)
   expect lift_at(29.0) < lift_at(28.0) and lift_at(36.0) < 0.7 * lift_at(28.0)
 }

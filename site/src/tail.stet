@@ -12,12 +12,12 @@ import ./vector { Vector }
 pub const tail_root = Vector { y: -radius }
 
 const one_ribbon = Cord { length: 0.8, stiffness: 350.0, damping: 1.4 }
-const ribbon_mass = 0.03
-const ribbon_drag = 0.0145
+const ribbon_mass = 0.036
+const ribbon_drag = 0.018
 
 // The tail sheds eddies, as a flag does, and they run down it as a wave. These are the wave's speed
 // and its strength at the tip of the longest tail, both as shares of the kite's airspeed.
-const flutter_speed = 0.36
+const flutter_speed = 0.42
 const flutter_strength = 1.8
 
 // `ribbons` has the far end of each one, from the kite outward.
@@ -79,7 +79,7 @@ fn settled_pull(count: Ribbons, wind: air.Wind) -> Vector {
 }
 
 test "a tail hangs by its weight in still air, and streams out in a wind" {
-  expect settled_pull(10, :still).y.is_near(-10.0 * 0.03 * 9.8, 0.1)
-  expect settled_pull(10, :steady).z.is_near(10.0 * 0.0145 * 5.17 * 5.17, 0.1)
+  expect settled_pull(10, :still).y.is_near(-10.0 * 0.036 * 9.8, 0.1)
+  expect settled_pull(10, :steady).z.is_near(10.0 * 0.018 * 5.17 * 5.17, 0.1)
   expect settled_pull(0, :steady) == Vector {}
 }

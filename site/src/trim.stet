@@ -1,6 +1,6 @@
 // The three things about the kite that the flyer can change.
 
-pub const longest_slide = 24
+pub const longest_slide = 20
 pub const deepest_bow = 50
 pub const longest_tail = 16
 

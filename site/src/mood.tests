@@ -1,0 +1,61 @@
+import ./flight { Setup }
+import ./hand { Reach }
+import ./trim { Trim }
+
+// Flies on for some seconds, and returns the mood at the end of each.
+fn moods(edit flown: Outing, seconds: Int, setup: Setup) -> List<Mood> {
+  var seen = List<Mood>()
+  for _ in 0..seconds {
+    for _ in 0..10 { flown.advance_by(0.1, setup, Reach()) }
+    seen.push(of(flown))
+  }
+
+  seen
+}
+
+// The moods of the minute after a steady climber is given another setup.
+fn moods_after(setup: Setup) -> List<Mood> {
+  var flown = Outing(Setup {})
+  _ = moods(edit flown, 20, Setup {})
+  moods(edit flown, 60, setup)
+}
+
+test "the kite as it comes climbs, and then holds steady" {
+  var flown = Outing(Setup {})
+  seen = moods(edit flown, 120, Setup {})
+  expect seen[0] == :launched and seen[2] == :climbing
+  expect seen[15..].all(mood => mood == :steady)
+}
+
+test "bowing the spars makes it swoop" {
+  expect moods_after(Setup { trim: Trim { bow: 40 } })[15..].all(mood => mood == :swooping)
+}
+
+test "adding tail makes it sway, and cutting it short makes it swoop" {
+  expect moods_after(Setup { trim: Trim { tail: 16 } })[8..].all(mood => mood == :swaying)
+  expect moods_after(Setup { trim: Trim { tail: 2 } })[25..].all(mood => mood == :swooping)
+}
+
+test "sliding the knot to the nose makes it nod" {
+  expect moods_after(Setup { trim: Trim { knot: -18 } })[15..].all(mood => mood == :nodding)
+}
+
+test "sliding the knot to the tail stalls it, and it recovers and stalls again" {
+  seen = moods_after(Setup { trim: Trim { knot: 18 } })
+  expect seen[5] == :stalled and seen[22] == :surging and seen[40] == :stalled
+}
+
+test "a dancer that's trimmed back calms down" {
+  var flown = Outing(Setup {})
+  expect moods(edit flown, 40, Setup { trim: Trim { bow: 40 } })[39] == :swooping
+  expect moods(edit flown, 30, Setup {})[29] == :steady
+}
+
+test "when the wind dies it stalls, and ends in the grass" {
+  seen = moods_after(Setup { wind: :still })
+  expect seen[5] == :stalled and not seen.has(:surging) and seen[20..].all(mood => mood == :down)
+}
+
+test "with the knot at the nose it has less lift, and first sinks to a lower place" {
+  expect moods_after(Setup { trim: Trim { knot: -20 } })[..5].has(:sinking)
+}

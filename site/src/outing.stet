@@ -1,0 +1,76 @@
+// A flight on the page's clock, with a memory of its last few seconds.
+import ./bead { tick }
+import ./flight { Flight, Setup }
+import ./hand { Reach }
+import ./vector { Vector }
+
+pub const samples_a_second = 30
+pub const most_samples = 12 * samples_a_second
+const ticks_a_sample = 10
+
+// A hidden tab gets no frames, so a gap that's longer than this many seconds is cut short.
+const longest_frame = 0.1
+
+// `pitch` is how far the nose is raised above level, in degrees.
+pub data Sample {
+  position: Vector,
+  pitch: F64,
+  pull_at_hand: F64,
+  pull_at_kite: F64,
+  is_stalled: Bool,
+}
+
+// `history` has the oldest sample first. `spare_seconds` is what was too little for another tick.
+pub type Outing {
+  pub readonly flight: Flight,
+  pub readonly history: List<Sample>,
+  spare_seconds: F64,
+}
+  claim @history.size <= most_samples
+
+pub fn Outing.new(setup: Setup) -> Outing {
+  Outing { flight: Flight(setup), history: [], spare_seconds: 0.0 }
+}
+
+// Takes whole ticks only, so that the flight is the same at any frame rate.
+pub fn Outing.advance_by(edit self, seconds: F64, setup: Setup, reach: Reach) {
+  @spare_seconds += seconds.clamp(0.0, longest_frame)
+  while @spare_seconds >= tick {
+    @spare_seconds -= tick
+    @flight.advance(setup, reach)
+    if @flight.ticks % ticks_a_sample == 0 { @remember() }
+  }
+}
+
+fn Outing.remember(edit self) {
+  if @history.size == most_samples { _ = @history.remove(0) }
+  @history.push(Sample {
+    position: @flight.disk.position,
+    pitch: @flight.disk.nose.y.clamp(-1.0, 1.0).asin().to_degrees(),
+    pull_at_hand: @flight.line.pull_at_hand().tension,
+    pull_at_kite: @flight.line.pull_at_kite().tension,
+    is_stalled: not @flight.is_down and @flight.airflow().is_stalled(),
+  })
+}
+
+// The samples of the last few seconds, or as many as there are.
+pub fn Outing.recent(self, seconds: Size) -> [Sample] {
+  @history[max(@history.size - seconds * samples_a_second, 0)..]
+}
+
+test "the flight is the same at 20 frames a second as at 144" {
+  var slow = Outing(Setup {}), fast = Outing(Setup {})
+  for _ in 0..20 * 15 { slow.advance_by(1.0 / 20.0, Setup {}, Reach()) }
+  for _ in 0..144 * 15 { fast.advance_by(1.0 / 144.0, Setup {}, Reach()) }
+  slow.advance_by(tick / 2.0, Setup {}, Reach())
+  fast.advance_by(tick / 2.0, Setup {}, Reach())
+  expect slow.flight.ticks == 4500 and slow.history == fast.history
+  expect slow.history.size == 360 and slow.recent(2).size == 60
+  expect slow.recent(1)[29].position == slow.flight.disk.position
+}
+
+test "a long gap between frames counts as a short one" {
+  var outing = Outing(Setup {})
+  outing.advance_by(3600.0, Setup {}, Reach())
+  expect 29 <= outing.flight.ticks <= 30
+}
