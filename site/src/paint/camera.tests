@@ -1,0 +1,41 @@
+import ../rules/flight { Setup }
+import ../rules/hand { Reach }
+import ../rules/trim { Trim }
+
+test "higher is up, downwind is to the right, and further is smaller" {
+  lens = Lens {
+    frame: Frame { width: 800.0, height: 600.0 },
+    distance: 20.0,
+    focal: 1000.0,
+    center: 300.0,
+    horizon: 500.0,
+  }
+
+  expect lens.project(Vector { y: 3.9 }) == Point { x: 300.0, y: 400.0 }
+  expect lens.project(Vector { z: 10.0 }).x > 300.0
+  expect lens.scale_at(forward * 20.0).is_near(25.0, 1e-9)
+}
+
+fn is_in_frame(lens: Lens, place: Vector) -> Bool {
+  point = lens.project(place)
+  0.0 < point.x < lens.frame.width and 0.0 < point.y < lens.frame.height
+}
+
+test "the flyer and the kite stay in the frame, on a wide screen or a tall one" {
+  setup = each(
+    Setup { trim: Trim { bow: 50, tail: 0 } },
+    Setup { trim: Trim { bow: 40 }, lengths: 10 },
+    Setup { trim: Trim { knot: 18 }, lengths: 40, wind: :fresh },
+    Setup { lengths: 10, wind: :still },
+  )
+  var outing = Outing(Setup {})
+  var camera = Camera(outing)
+  for _ in 0..1200 {
+    outing.advance_by(0.05, setup, Reach())
+    camera.follow(outing, 0.05)
+    for frame in [Frame { width: 1200.0, height: 600.0 }, Frame { width: 390.0, height: 450.0 }] {
+      expect is_in_frame(camera.lens(frame), outing.flight.disk.position)
+      expect is_in_frame(camera.lens(frame), outing.flight.hand.position)
+    }
+  }
+}
