@@ -11,7 +11,7 @@ pub Point is vector
 
 pub data Frame { width: F64, height: F64 }
 
-const turn = 0.62
+const turn = 0.72
 pub const rightward = Vector { x: turn.cos(), z: turn.sin() }
 pub const forward = Vector { x: -turn.sin(), z: turn.cos() }
 const eye_height = 1.9

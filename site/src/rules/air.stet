@@ -21,7 +21,14 @@ const puff_strength = 0.4
 const puff_seconds = 2.5
 const seconds_between_puffs = 7.0
 
-pub type Air { speed: F64, seconds: F64 = 0.0, last_puff: F64? = none, pub readonly aloft: Vector }
+// `traveled` is the meters that the air has gone downwind.
+pub type Air {
+  speed: F64,
+  seconds: F64 = 0.0,
+  last_puff: F64? = none,
+  pub readonly aloft: Vector,
+  pub readonly traveled: F64 = 0.0,
+}
 
 pub fn Air.new(wind: Wind) -> Air { Air { speed: wind.speed, aloft: gusting(wind.speed, 0.0) } }
 
@@ -29,6 +36,7 @@ pub fn Air.advance(edit self, wind: Wind) {
   @seconds += tick
   @speed += (wind.speed - @speed) * tick / settling_time
   @aloft = gusting(@speed, @seconds) + Vector { x: @speed * @puff_share() }
+  @traveled += @aloft.z * tick
 }
 
 pub fn Air.start_puff(edit self) {

@@ -1,0 +1,104 @@
+// A late afternoon, in the flat colors of a woodblock print.
+import browser
+import math { pi }
+import ../rules/air { Air }
+import ../rules/vector { Vector }
+import ./camera { Lens, Point, forward, rightward }
+import ./pen { Pen, scatter }
+
+pub fn paint(pen: Pen, lens: Lens, air: Air) {
+  pen.wash(0.0, lens.horizon + 1.0, ["#1f4f82", "#3778a6", "#6aa6bf", "#b4d0c8", "#f8dcab"])
+  sun(pen, lens)
+  for i in 0..7 { cloud(pen, lens, i, air.traveled) }
+  ridge(pen, lens, 0.115, 1, "#8fa9b6")
+  ridge(pen, lens, 0.07, 2, "#6b9099")
+  ridge(pen, lens, 0.032, 3, "#56806f")
+  pen.wash(lens.horizon, lens.frame.height, ["#c9c36c", "#93a84f", "#5d8543"])
+  for i in 0..9 { pine(pen, lens, i) }
+  grass(pen, lens, air)
+}
+
+fn sun(pen: Pen, lens: Lens) {
+  center = Point { x: lens.frame.width * 0.17, y: lens.horizon * 0.8 }
+  size = lens.horizon * 0.055
+  for ring in 1..=3 {
+    pen.dot(center, size * (1.0 + 0.55 * F64(ring)), "rgb(255 240 200 / 0.13)")
+  }
+
+  pen.dot(center, size, "#fff4d6")
+}
+
+// A cloud is a row of domes on one flat base. The higher ones are nearer, and drift faster.
+fn cloud(pen: Pen, lens: Lens, index: Int, traveled: F64) {
+  height = (F64(index) + scatter(index, 1)) / 7.0
+  length = lens.horizon * (0.16 + 0.12 * scatter(index, 2) + 0.14 * height)
+  place = (F64(index) * 0.382 + traveled * (0.0003 + 0.0008 * height)).floor_mod(1.0)
+  middle = place * (lens.frame.width + 2.0 * length) - length
+  base = lens.horizon * (0.82 - 0.56 * height)
+
+  pen.context.begin_path()
+  pen.context.ellipse(middle, base, length * 0.85, length * 0.035, 0, pi, 0)
+  for dome in -2..=2 {
+    size = length * (0.17 - 0.035 * F64(dome.abs())) * (0.75 + 0.5 * scatter(index, dome + 5))
+    x = middle + length * 0.19 * F64(dome)
+    pen.context.move_to(x - 1.3 * size, base)
+    pen.context.ellipse(x, base, 1.3 * size, size, 0, pi, 0)
+  }
+
+  pen.context.fill_style = "rgb(255 244 226 / {0.6 - 0.46 * height})"
+  pen.context.fill()
+}
+
+// A line of hills, whose tallest reaches `height` as a share of the sky.
+fn ridge(pen: Pen, lens: Lens, height: F64, seed: Int, color: Str) {
+  var outline: List<Point> = [Point { x: 0.0, y: lens.horizon + 1.0 }]
+  for i in 0..=90 {
+    x = lens.frame.width * F64(i) / 90.0
+    along = x / lens.horizon * (2.0 + F64(seed)) + 5.0 * F64(seed)
+    swell = 0.6 + 0.27 * along.sin() + 0.13 * (2.3 * along).sin() + 0.04 * (6.1 * along).sin()
+    outline.push(Point { x, y: lens.horizon * (1.0 - height * swell) })
+  }
+
+  outline.push(Point { x: lens.frame.width, y: lens.horizon + 1.0 })
+  pen.fill(outline, color)
+}
+
+// The pines stand in two groves at the far edge of the field.
+fn pine(pen: Pen, lens: Lens, index: Int) {
+  grove = if index < 3 { 0.03 } else { 0.8 }
+  foot = Point {
+    x: lens.frame.width * (grove + 0.03 * F64(index % 6) + 0.02 * scatter(index, 1)),
+    y: lens.horizon + 3.0,
+  }
+
+  height = lens.horizon * (0.035 + 0.035 * scatter(index, 2))
+  pen.stroke([foot, foot - Point { x: 0.0, y: height * 0.8 }], "#3c4a3c", height * 0.07)
+  for tier in 0..3 {
+    offset = Point { x: 0.3 * scatter(index, 3 + tier) - 0.15, y: -0.48 - 0.21 * F64(tier) }
+    pen.oval(foot + offset * height, height * (0.4 - 0.1 * F64(tier)), height * 0.11, "#35604f")
+  }
+}
+
+// The tufts lean with the wind, and stand straight when it's still.
+fn grass(pen: Pen, lens: Lens, air: Air) {
+  pen.context.begin_path()
+  for i in 0..420 {
+    root =
+      rightward * (90.0 * scatter(i, 1) - 40.0) + forward * (50.0 * scatter(i, 2).powi(2) - 9.0)
+    wave = 1.0 + 0.5 * (0.5 * (root.z - air.traveled)).sin()
+    lean = air.wind_at(root) * (0.04 * wave)
+    for blade in -1..=1 {
+      tip = root
+        + lean
+        + rightward * (0.09 * F64(blade))
+        + Vector { y: 0.16 + 0.16 * scatter(i, blade + 5) }
+      (from, to) = (lens.project(root), lens.project(tip))
+      pen.context.move_to(from.x + F64(blade), from.y)
+      pen.context.quadratic_curve_to(from.x + F64(blade), (from.y + to.y) / 2.0, to.x, to.y)
+    }
+  }
+
+  pen.context.stroke_style = "rgb(52 94 52 / 0.5)"
+  pen.context.line_width = 1.0
+  pen.context.stroke()
+}
