@@ -1,7 +1,8 @@
+import ./field
 import ./stage { Stage }
 
 view Page() {
-  <main class="light">
+  <main class="light" on.keydown={field.press_key(event)} on.keyup={field.release_key(event)}>
     <Stage/>
   </main>
 }

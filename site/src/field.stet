@@ -1,12 +1,13 @@
 // The state of the page: what the flyer has chosen, and the flight that follows from it.
 import ./paint/camera { Camera }
 import ./rules/flight { Setup }
-import ./rules/hand { Reach }
+import ./rules/grip { Grip, Key }
 import ./rules/outing { Outing }
 
 pub var setup = Setup {}
 pub var outing = Outing(Setup {})
 pub var camera = Camera(Outing(Setup {}))
+pub var grip = Grip()
 
 task fly {
   var last_frame = await Window.next_frame()
@@ -14,7 +15,43 @@ task fly {
     now = await Window.next_frame()
     seconds = (now - last_frame) / 1000.0
     last_frame = now
-    @outing.advance_by(seconds, @setup, Reach())
+    @outing.advance_by(seconds, @setup, @grip.reach())
+    @grip.pass_time(seconds)
     @camera.follow(@outing, seconds)
   }
 }
+
+// A key or a button that's let go in another window is never reported.
+task let_go_on_leaving {
+  loop {
+    await Window.wait_for(["blur"])
+    @grip = Grip()
+  }
+}
+
+pub fn tug() { @grip.tug() }
+
+pub fn press(event: PointerEvent) {
+  if event.button == 0 { @grip.press(event.id, (event.x, event.y)) }
+}
+
+pub fn move(event: PointerEvent) { @grip.move(event.id, (event.x, event.y)) }
+pub fn lift(event: PointerEvent) { @grip.lift(event.id) }
+pub fn cancel(event: PointerEvent) { @grip.cancel(event.id) }
+
+pub fn press_key(event: KeyEvent) {
+  if event.ctrl or event.alt or event.meta { return }
+  if event.key == " " {
+    event.prevent_default()
+    if not event.repeat { tug() }
+  } else if arrow_of(event) is some(key) {
+    event.prevent_default()
+    @grip.hold_key(key)
+  }
+}
+
+pub fn release_key(event: KeyEvent) {
+  if arrow_of(event) is some(key) { @grip.release_key(key) }
+}
+
+fn arrow_of(event: KeyEvent) -> Key? { Key.all.first_where(key => key.event_key == event.key) }

@@ -78,7 +78,7 @@ fn Bounds.hold(edit self, kite: Vector, distance: F64) {
   across = kite.dot(rightward)
   @left = min(@left, (across - 2.0 * radius) / depth)
   @right = max(@right, (across + 3.0 * radius) / depth)
-  @top = max(@top, (kite.y - eye_height + 2.0 * radius) / depth)
+  @top = max(@top, (kite.y - eye_height + 1.5 * radius) / depth)
   @bottom = max(@bottom, (eye_height - kite.y + 0.4) / depth)
 }
 

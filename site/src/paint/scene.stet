@@ -9,17 +9,22 @@ import ./camera { Lens, Point }
 import ./flyer
 import ./kite
 import ./landscape
+import ./traces
+import ../rules/grip { Drag }
 import ./pen { Pen, gold, ink, paper, vermilion }
 
-pub fn paint(pen: Pen, lens: Lens, outing: Outing) {
+pub fn paint(pen: Pen, lens: Lens, outing: Outing, drag: Drag?) {
   flight = outing.flight
   landscape.paint(pen, lens, flight.air)
   shadow(pen, lens, flight.disk.position)
+  traces.path(pen, lens, outing)
   tail(pen, lens, flight)
   disk(pen, lens, flight)
   bridle(pen, lens, flight)
+  traces.strain(pen, lens, outing)
   line(pen, lens, flight)
   flyer.paint(pen, lens, flight)
+  if drag is some(held) { traces.drag(pen, held, flight.line.pull_at_hand().tension) }
 }
 
 // The shadow is straight below the kite, where it best shows how far away that is.
