@@ -5,11 +5,16 @@
 :root {
   --ink: #23293a;
   --paper: #fbf1dc;
+  --faded-ink: #625b52;
+  --rule: #e2d2b2;
+  --indigo: #24467a;
+  --vermilion: #c23a24;
   --font-heading: "Iowan Old Style", "Palatino Linotype", Palatino, Georgia, "Liberation Serif", serif;
 }
 
 main {
   display: grid;
+  grid-template: "stage" minmax(0, 1fr) "gauges" auto / minmax(0, 1fr);
   height: 100dvh;
   color: var(--ink);
   background: var(--paper);
@@ -17,13 +22,31 @@ main {
 
 /* The field */
 
-.stage { position: relative; min-width: 0; min-height: 0; color: var(--paper) }
+.stage { grid-area: stage; position: relative; min-width: 0; min-height: 0; color: var(--paper) }
 .stage canvas { position: absolute; inset: 0; width: 100%; height: 100%; cursor: grab; touch-action: none; outline-offset: -3px }
 .stage canvas.held { cursor: grabbing }
 .stage header { position: absolute; top: 1.25rem; left: 1.5rem; max-width: 19rem; pointer-events: none; user-select: none }
 .stage h1 { margin: 0 0 0.35rem; font-size: 1.9rem; font-weight: 500; line-height: 1.1 }
 .stage header p { margin: 0; font-size: 0.875rem; line-height: 1.45 }
 .stage kbd { color: inherit; background: rgb(255 255 255 / 0.14); border-color: rgb(255 255 255 / 0.3) }
+
+.launch { position: absolute; top: 50%; left: 50%; translate: -50% -50%; padding: 0.7rem 1.4rem; height: auto; font-size: 1.1rem }
+
+/* The gauges */
+
+.gauges { grid-area: gauges; display: grid; grid-template-columns: minmax(11rem, 1.1fr) auto minmax(9rem, 1fr); gap: 0.75rem 1.5rem; align-items: center; padding: 0.75rem 1.5rem }
+.mood { display: grid; align-content: start; height: 4.25rem }
+.mood strong { font: 500 1.4rem/1.25 var(--font-heading) }
+.mood span, .gauges dt, figcaption { font-size: 0.8rem; line-height: 1.3; color: var(--faded-ink) }
+.gauges dl { display: flex; gap: 1.25rem; margin: 0 }
+.gauges dt { white-space: nowrap }
+.gauges dd { margin: 0; font: 500 1.4rem/1.3 var(--font-heading); font-variant-numeric: lining-nums tabular-nums }
+.gauges .stalled::after { content: " stall"; font-size: 0.9rem }
+.at-hand dd { color: var(--indigo) }
+.at-kite dd, .gauges .stalled { color: var(--vermilion) }
+figure { margin: 0 }
+figcaption { margin-top: 0.2rem }
+#pulls { display: block; width: 100%; height: 3.25rem }
 
 @media (hover: none) {
   .keys { display: none }

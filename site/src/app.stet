@@ -1,8 +1,10 @@
 import ./field
+import ./gauges { Gauges }
 import ./stage { Stage }
 
 view Page() {
   <main class="light" on.keydown={field.press_key(event)} on.keyup={field.release_key(event)}>
     <Stage/>
+    <Gauges/>
   </main>
 }

@@ -1,4 +1,5 @@
-import test_tabs { css, open_tab }
+import test_tabs { BrowserTab, css, open_blank_tab, open_tab, wait }
+import ./helpers { figure_in, mood_in, open_field, open_steady }
 
 with test_tabs
 
@@ -8,4 +9,78 @@ test "the page opens on a blue sky over a green field" {
   sky = tab.color_at(css("#sky"), 5.0, 5.0)
   grass = tab.color_at(css("#sky"), 5.0, box.height - 5.0)
   expect sky.b > sky.g > sky.r and grass.g > grass.r > grass.b
+}
+
+test "the kite climbs and settles, and the gauges agree with each other" {
+  tab = open_field()
+  expect mood_in(tab) == "Up it goes" and figure_in(tab, "#height") == 16
+  wait(3500ms)
+  expect mood_in(tab) == "Climbing"
+  wait(17s)
+  expect mood_in(tab) == "Holding steady"
+  expect 21 <= figure_in(tab, "#height") <= 23 and 9 <= figure_in(tab, "#angle") <= 15
+
+  // The kite also holds up the line. At a slope of 55 degrees that's 20 N, less 5 N that the wind
+  // carries.
+  expect 12 <= figure_in(tab, "#at-kite") - figure_in(tab, "#at-hand") <= 18
+  expect not tab.is_visible("Launch again")
+}
+
+// The hardest pull that the hand's gauge shows in the next second. Gusts alone keep it under 105 N.
+fn hardest_pull(tab: BrowserTab) -> Int {
+  var hardest = 0
+  for _ in 0..5 {
+    wait(200ms)
+    hardest = max(hardest, figure_in(tab, "#at-hand"))
+  }
+
+  hardest
+}
+
+test "a tap, Space, the down arrow and a drag each pull on the line" {
+  tab = open_steady()
+  expect hardest_pull(tab) < 105
+  match each("tap", "space", "arrow", "drag") {
+    "tap" => tab.click(css("#sky"))
+    "space" => tab.press("space")
+    "arrow" => tab.key_down("down")
+    else => {
+      tab.point_at(css("#sky"), 600.0, 200.0)
+      tab.pointer_down()
+      tab.point_at(css("#sky"), 600.0, 320.0)
+    }
+  }
+
+  expect hardest_pull(tab) > 140
+}
+
+test "a touch that's interrupted lets go of the line without tugging it" {
+  tab = open_blank_tab()
+  tab.add_touch_screen()
+  tab.visit("/")
+  tab.set_frame_rate(10)
+  wait(18s)
+  tab.finger_down(css("#sky"), 300.0, 200.0)
+  expect tab.count(css("#sky.held")) == 1
+  tab.cancel_touch()
+  expect tab.count(css("#sky.held")) == 0 and hardest_pull(tab) < 105
+}
+
+// How far down the chart a line of this color is at `x`, as a share of the chart's height.
+fn depth_of_plot(tab: BrowserTab, x: F64, is_hand: Bool) -> F64 {
+  box = tab.bounding_box(css("#pulls"))
+  for y in 0..box.height.to_int_clamped() {
+    color = tab.color_at(css("#pulls"), x, F64(y))
+    if color.a > 200 and (color.b > color.r) == is_hand { return F64(y) / box.height }
+  }
+
+  panic("the chart has no such line")
+}
+
+test "the chart draws each pull at the height that its gauge gives, out of 240 N" {
+  tab = open_steady()
+  edge = tab.bounding_box(css("#pulls")).width - 3.0
+  for (gauge, is_hand) in [("#at-hand", true), ("#at-kite", false)] {
+    expect depth_of_plot(tab, edge, is_hand).is_near(1.0 - F64(figure_in(tab, gauge)) / 240.0, 0.05)
+  }
 }

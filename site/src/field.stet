@@ -1,13 +1,19 @@
 // The state of the page: what the flyer has chosen, and the flight that follows from it.
 import ./paint/camera { Camera }
-import ./rules/flight { Setup }
+import ./rules/flight { Flight, Setup }
 import ./rules/grip { Grip, Key }
+import ./rules/mood { Mood }
 import ./rules/outing { Outing }
+import ./rules/reading { Reading }
 
 pub var setup = Setup {}
 pub var outing = Outing(Setup {})
 pub var camera = Camera(Outing(Setup {}))
 pub var grip = Grip()
+
+// These follow the flight a few times a second, since nobody can read what changes in every frame.
+pub var reading = Reading.of(Flight(Setup {}))
+pub var mood = Mood.launched
 
 task fly {
   var last_frame = await Window.next_frame()
@@ -21,6 +27,22 @@ task fly {
   }
 }
 
+task take_readings {
+  loop {
+    await sleep(200ms)
+    @reading = Reading.of(@outing.flight)
+  }
+}
+
+task judge_mood {
+  restart on @outing.flight.is_down
+
+  loop {
+    @mood = Mood.of(@outing)
+    await sleep(1s)
+  }
+}
+
 // A key or a button that's let go in another window is never reported.
 task let_go_on_leaving {
   loop {
@@ -28,6 +50,8 @@ task let_go_on_leaving {
     @grip = Grip()
   }
 }
+
+pub fn launch() { @outing = Outing(@setup) }
 
 pub fn tug() { @grip.tug() }
 

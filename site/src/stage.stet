@@ -1,17 +1,11 @@
 // The big picture of the field, which is also where the line is held.
 import browser
 import ./field
-import ./paint/pen
+import ./paint/pen { Pen, keep_painted }
 import ./paint/scene
 
-fn keep_painted(canvas: HTMLCanvasElement) {
-  loop {
-    if pen.prepare(canvas) is some(ready) {
-      scene.paint(ready, field.camera.lens(ready.frame), field.outing, field.grip.drag)
-    }
-
-    _ = await Window.next_frame()
-  }
+fn paint_field(pen: Pen) {
+  scene.paint(pen, field.camera.lens(pen.frame), field.outing, field.grip.drag)
 }
 
 pub view Stage() {
@@ -22,7 +16,7 @@ pub view Stage() {
       aria-label="The kite over its field"
       tabindex="0"
       class.held={field.grip.drag is not none}
-      on.mount={await keep_painted(element)}
+      on.mount={await keep_painted(element, pen => paint_field(pen))}
       on.pointerdown={field.press(event)}
       on.pointermove={field.move(event)}
       on.pointerup={field.lift(event)}
@@ -33,5 +27,8 @@ pub view Stage() {
       <p>"Tap the sky to tug. Drag down to pull, up to give slack, and sideways to step."</p>
       <p class="keys">"Or use " <kbd>"Space"</kbd> " and the arrow keys."</p>
     </header>
+    if field.outing.flight.is_down {
+      <button class="primary launch" on.click={field.launch()}>"Launch again"</button>
+    }
   </div>
 }

@@ -14,7 +14,7 @@ pub data Pen { context: CanvasRenderingContext2D, frame: Frame }
 
 // Gives the canvas one pixel for each of the screen's, and clears it. The pen draws in CSS pixels.
 // A canvas that takes up no room has no pen.
-pub fn prepare(canvas: HTMLCanvasElement) -> Pen? {
+fn prepare(canvas: HTMLCanvasElement) -> Pen? {
   frame = Frame { width: F64(canvas.client_width), height: F64(canvas.client_height) }
   if frame.width < 1.0 or frame.height < 1.0 { return none }
 
@@ -91,4 +91,12 @@ pub fn Pen.cord(self, from: Point, to: Point, is_taut: Bool, width: F64) {
   @context.stroke_style = if is_taut { ink } else { "rgb(35 41 58 / 0.4)" }
   @context.line_width = width
   @context.stroke()
+}
+
+// Paints the canvas in every frame, for as long as it's on the page.
+pub fn keep_painted(canvas: HTMLCanvasElement, paint: fn(Pen)) {
+  loop {
+    if prepare(canvas) is some(pen) { paint(pen) }
+    _ = await Window.next_frame()
+  }
 }

@@ -64,6 +64,8 @@ pub fn Flight.airflow(self) -> Airflow {
   Airflow(@air.wind_at(@disk.position), @disk)
 }
 
+pub fn Flight.is_stalled(self) -> Bool { not @is_down and @airflow().is_stalled() }
+
 pub fn Flight.pull_of(self, leg: Leg) -> Pull { @bridle.pull(leg, @disk, @line.knot()) }
 
 // Moves everything on by one tick.

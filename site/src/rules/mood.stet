@@ -22,7 +22,7 @@ const climb_height = 1.2
 // The degrees by which the nose has to dip for a nod.
 const nod_depth = 8.0
 
-pub fn of(outing: Outing) -> Mood {
+pub fn Mood.of(outing: Outing) -> Mood {
   claim (result == :down) == outing.flight.is_down
 
   if outing.flight.is_down { return :down }

@@ -7,7 +7,7 @@ fn moods(edit flown: Outing, seconds: Int, setup: Setup) -> List<Mood> {
   var seen = List<Mood>()
   for _ in 0..seconds {
     for _ in 0..10 { flown.advance_by(0.1, setup, Reach()) }
-    seen.push(of(flown))
+    seen.push(Mood.of(flown))
   }
 
   seen

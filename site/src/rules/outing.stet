@@ -49,7 +49,7 @@ fn Outing.remember(edit self) {
     pitch: @flight.disk.nose.y.clamp(-1.0, 1.0).asin().to_degrees(),
     pull_at_hand: @flight.line.pull_at_hand().tension,
     pull_at_kite: @flight.line.pull_at_kite().tension,
-    is_stalled: not @flight.is_down and @flight.airflow().is_stalled(),
+    is_stalled: @flight.is_stalled(),
   })
 }
 

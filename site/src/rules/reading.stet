@@ -1,0 +1,48 @@
+// The figures that the page shows, rounded as it shows them.
+import ./bridle { Leg }
+import ./flight { Flight }
+
+// `newtons` is none for a leg that's slack.
+pub data LegReading { key leg: Leg, newtons: Int? }
+
+// Heights are in meters, pulls in newtons and the angle in degrees. A kite that's down is out of
+// the wind, and has no angle to it.
+pub data Reading {
+  height: Int,
+  angle: Int?,
+  is_stalled: Bool,
+  pull_at_hand: Int,
+  pull_at_kite: Int,
+  legs: List<LegReading>,
+  on_reel: Int,
+  in_air: Int,
+}
+
+pub fn Reading.of(flight: Flight) -> Reading {
+  claim result.on_reel + result.in_air == 40
+  claim result.in_air == flight.line.in_air.size
+  claim result.is_stalled == (not flight.is_down and flight.airflow().is_stalled())
+
+  Reading {
+    height: max(rounded(flight.disk.position.y), 0),
+    angle: if flight.is_down { none } else { rounded(flight.airflow().angle) },
+    is_stalled: flight.is_stalled(),
+    pull_at_hand: rounded(flight.line.pull_at_hand().tension),
+    pull_at_kite: rounded(flight.line.pull_at_kite().tension),
+    legs: Leg.all.map(leg => LegReading {
+      leg,
+      newtons: taut_newtons(flight.pull_of(leg).tension),
+    }),
+    on_reel: flight.line.on_reel,
+    in_air: flight.line.in_air.size,
+  }
+}
+
+fn rounded(value: F64) -> Int { value.round().to_int_clamped() }
+
+// This rounds up, so that a leg that pulls at all never reads as nothing.
+fn taut_newtons(tension: F64) -> Int? {
+  if tension > 0.0 { tension.ceil().to_int_clamped() } else { none }
+}
+
+expect taut_newtons(0.0) == none and taut_newtons(0.2) == 1
