@@ -14,7 +14,7 @@
 
 main {
   display: grid;
-  grid-template: "stage" minmax(0, 1fr) "gauges" auto / minmax(0, 1fr);
+  grid-template: "stage panel" minmax(0, 1fr) "gauges panel" auto / minmax(0, 1fr) 21rem;
   height: 100dvh;
   color: var(--ink);
   background: var(--paper);
@@ -47,6 +47,24 @@ main {
 figure { margin: 0 }
 figcaption { margin-top: 0.2rem }
 #pulls { display: block; width: 100%; height: 3.25rem }
+
+/* The panel */
+
+aside { grid-area: panel; display: grid; align-content: start; gap: 0.8rem; padding: 1.1rem 1.25rem; overflow-y: auto; border-left: 1px solid var(--rule); background: #f6e9cd }
+aside button { min-width: 0; padding-inline: 0; color: var(--ink); background: var(--paper); border-color: var(--rule); box-shadow: none }
+aside button:hover { border-color: var(--ink) }
+aside button[aria-pressed="true"] { color: var(--paper); background: var(--ink); border-color: var(--ink) }
+.presets { display: grid; grid-template-columns: repeat(3, 1fr); gap: 0.4rem }
+.winds { display: grid; grid-template-columns: 3rem repeat(4, 1fr); gap: 0.4rem; align-items: center; font-weight: 600 }
+.slider { display: grid; grid-template-columns: auto 1fr; gap: 0.2rem 0.5rem; align-items: baseline; font-weight: 600 }
+.slider span { grid-area: 1 / 1 }
+.slider small { grid-area: 1 / 2; justify-self: end; font-weight: 400; color: var(--faded-ink) }
+.slider input { grid-column: 1 / -1; width: 100%; margin: 0; accent-color: var(--vermilion) }
+.reel { display: grid; gap: 0.35rem; padding-top: 0.8rem; border-top: 1px solid var(--rule) }
+.reel p { margin: 0; font-size: 0.8rem; color: var(--faded-ink); text-align: center; font-variant-numeric: tabular-nums }
+.tally { display: flex; gap: 2px }
+.tally i { flex: 1; height: 0.6rem; border-radius: 1px; background: #d3bb8d }
+.tally .in-air { background: var(--indigo) }
 
 @media (hover: none) {
   .keys { display: none }

@@ -1,10 +1,12 @@
 import ./field
 import ./gauges { Gauges }
+import ./panel { Panel }
 import ./stage { Stage }
 
 view Page() {
   <main class="light" on.keydown={field.press_key(event)} on.keyup={field.release_key(event)}>
     <Stage/>
     <Gauges/>
+    <Panel/>
   </main>
 }

@@ -1,5 +1,9 @@
 // The state of the page: what the flyer has chosen, and the flight that follows from it.
+import browser
 import ./paint/camera { Camera }
+import ./rules/air { Wind }
+import ./rules/line { fewest_in_air, total_lengths }
+import ./rules/trim { Trim, deepest_bow, longest_slide, longest_tail }
 import ./rules/flight { Flight, Setup }
 import ./rules/grip { Grip, Key }
 import ./rules/mood { Mood }
@@ -51,6 +55,13 @@ task let_go_on_leaving {
   }
 }
 
+pub fn set_trim(chosen: Trim) { @setup.trim = chosen }
+pub fn set_knot(knot: Int) { @setup.trim.knot = knot.clamp(-longest_slide, longest_slide) }
+pub fn set_bow(bow: Int) { @setup.trim.bow = bow.clamp(0, deepest_bow) }
+pub fn set_tail(ribbons: Int) { @setup.trim.tail = ribbons.clamp(0, longest_tail) }
+pub fn set_lengths(lengths: Int) { @setup.lengths = lengths.clamp(fewest_in_air, total_lengths) }
+pub fn set_wind(wind: Wind) { @setup.wind = wind }
+
 pub fn launch() { @outing = Outing(@setup) }
 
 pub fn tug() { @grip.tug() }
@@ -63,12 +74,13 @@ pub fn move(event: PointerEvent) { @grip.move(event.id, (event.x, event.y)) }
 pub fn lift(event: PointerEvent) { @grip.lift(event.id) }
 pub fn cancel(event: PointerEvent) { @grip.cancel(event.id) }
 
+// A button that has the focus keeps Space for itself, and a slider keeps the arrows.
 pub fn press_key(event: KeyEvent) {
   if event.ctrl or event.alt or event.meta { return }
-  if event.key == " " {
+  if event.key == " " and not is_focused("button") {
     event.prevent_default()
     if not event.repeat { tug() }
-  } else if arrow_of(event) is some(key) {
+  } else if arrow_of(event) is some(key) and not is_focused("input") {
     event.prevent_default()
     @grip.hold_key(key)
   }
@@ -79,3 +91,5 @@ pub fn release_key(event: KeyEvent) {
 }
 
 fn arrow_of(event: KeyEvent) -> Key? { Key.all.first_where(key => key.event_key == event.key) }
+
+fn is_focused(selector: Str) -> Bool { document.active_element?.matches(selector) else false }

@@ -15,3 +15,24 @@ pub type Ribbons = Int where 0 <= it <= longest_tail
 pub data Trim { knot: Knot = 0, bow: Bow = 5, tail: Ribbons = 5 }
 
 pub fn Trim.bow_share(self) -> F64 { F64(@bow) / F64(deepest_bow) }
+
+// Trims to start from. Each differs from the climber's in just one thing.
+pub table Preset | label: Str | trim: Trim {
+  climber | "Climber" | Trim {}
+  nodder | "Nodder" | Trim { knot: -18 }
+  soarer | "Soarer" | Trim { knot: 18 }
+  dancer | "Dancer" | Trim { bow: 42 }
+  dragon | "Dragon" | Trim { tail: 16 }
+  rascal | "Rascal" | Trim { tail: 0 }
+}
+
+pub fn describe_knot(knot: Knot) -> Text {
+  if knot == 0 { return "at the middle mark" }
+  "{knot.abs()} cm toward the {if knot < 0 { "nose" } else { "tail" }}"
+}
+
+pub fn describe_bow(bow: Bow) -> Text { if bow == 0 { "flat" } else { "{bow} cm deep" } }
+
+pub fn describe_tail(tail: Ribbons) -> Text {
+  if tail == 0 { "none" } else { tail.with_noun("ribbon", "ribbons") }
+}

@@ -1,0 +1,104 @@
+// The controls beside the field.
+import ./field
+import ./rules/air { Wind }
+import ./rules/line { fewest_in_air, total_lengths }
+import ./rules/trim {
+  Preset, deepest_bow, describe_bow, describe_knot, describe_tail, longest_slide, longest_tail,
+}
+
+pub view Panel() {
+  <aside aria-label="Trim, line and wind">
+    <Presets/>
+    <TrimSliders/>
+    <Reel/>
+    <Winds/>
+  </aside>
+}
+
+view Presets() {
+  <div class="presets" role="group" aria-label="Trims to try">
+    for preset in Preset.all {
+      <button aria-pressed={field.setup.trim == preset.trim} on.click={field.set_trim(preset.trim)}>
+        {preset.label}
+      </button>
+    }
+  </div>
+}
+
+view TrimSliders() {
+  chosen = field.setup.trim
+
+  <Slider
+    label="Bridle knot"
+    amount={chosen.knot}
+    words={describe_knot(chosen.knot)}
+    least={-longest_slide}
+    most={longest_slide}
+    on.slide={field.set_knot(value)}
+  />
+  <Slider
+    label="Bow of the spars"
+    amount={chosen.bow}
+    words={describe_bow(chosen.bow)}
+    least={0}
+    most={deepest_bow}
+    on.slide={field.set_bow(value)}
+  />
+  <Slider
+    label="Tail"
+    amount={chosen.tail}
+    words={describe_tail(chosen.tail)}
+    least={0}
+    most={longest_tail}
+    on.slide={field.set_tail(value)}
+  />
+}
+
+// The slider is what the flyer wants, and the tally is where the reel has got to.
+view Reel() {
+  reading = field.reading
+
+  <div class="reel">
+    <Slider
+      label="Line to let out"
+      amount={field.setup.lengths}
+      words="{field.setup.lengths} lengths"
+      least={fewest_in_air}
+      most={total_lengths}
+      on.slide={field.set_lengths(value)}
+    />
+    <div class="tally" aria-hidden="true">
+      for i in 0..total_lengths { <i class.in-air={i < reading.in_air}></i> }
+    </div>
+    <p id="lengths">
+      "{reading.in_air} in the air + {reading.on_reel} on the reel = {total_lengths}"
+    </p>
+  </div>
+}
+
+view Winds() {
+  <div class="winds" role="group" aria-label="Wind">
+    <span aria-hidden="true">"Wind"</span>
+    for wind in Wind.all {
+      <button aria-pressed={field.setup.wind == wind} on.click={field.set_wind(wind)}>
+        {wind.label}
+      </button>
+    }
+  </div>
+}
+
+view Slider(label: Str, amount: Int, words: Str, least: Int, most: Int, on.slide: Int) {
+  <label class="slider">
+    <span>{label}</span>
+    <small>{words}</small>
+    <input
+      type="range"
+      aria-label={label}
+      aria-valuetext={words}
+      min={least}
+      max={most}
+      value={amount}
+      on.input={on.slide(value)}
+    />
+  </label>
+}

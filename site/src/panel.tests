@@ -1,0 +1,86 @@
+import test_tabs { BrowserTab, css, wait }
+import ./helpers { figure_in, mood_in, open_field, text_of }
+
+with test_tabs
+
+fn slider_words(tab: BrowserTab) -> List<Text> { tab.texts(css(".slider small")) }
+fn pressed(tab: BrowserTab) -> List<Text> { tab.texts(css("aside [aria-pressed=true]")) }
+
+test "each slider says where it is, and a preset is marked only while the trim matches it" {
+  tab = open_field()
+  expect slider_words(tab) == ["at the middle mark", "5 cm deep", "5 ribbons", "20 lengths"]
+  expect pressed(tab) == ["Climber", "Steady"]
+
+  tab.type("Bridle knot", "-7")
+  tab.type("Bow of the spars", "0")
+  tab.type("Tail", "1")
+  tab.type("Line to let out", "33")
+  tab.click("Fresh")
+  expect slider_words(tab) == ["7 cm toward the nose", "flat", "1 ribbon", "33 lengths"]
+  expect pressed(tab) == ["Fresh"]
+
+  tab.click("Soarer")
+  expect slider_words(tab) == ["18 cm toward the tail", "5 cm deep", "5 ribbons", "33 lengths"]
+  expect tab.value("Bridle knot") == "18" and pressed(tab) == ["Soarer", "Fresh"]
+}
+
+test "the reel takes time, and its two counts make forty all the way out and in" {
+  tab = open_field()
+  expect text_of(tab, "#lengths") == "20 in the air + 20 on the reel = 40"
+  var counts = Set<Int>()
+  for wanted in [26, 15] {
+    tab.type("Line to let out", "{wanted}")
+    for _ in 0..20 {
+      wait(200ms)
+      in_air = figure_in(tab, "#lengths")
+      counts.add(in_air)
+      expect text_of(tab, "#lengths") == "{in_air} in the air + {40 - in_air} on the reel = 40"
+      expect tab.count(css(".tally .in-air")) == in_air
+    }
+
+    expect figure_in(tab, "#lengths") == wanted
+  }
+
+  expect counts.size >= 10
+}
+
+test "bowing the spars turns the climber into a dancer" {
+  tab = open_field()
+  tab.type("Bow of the spars", "45")
+  wait(22s)
+  expect mood_in(tab) == "Swooping"
+}
+
+test "with the knot at the tail, the gauge shows a stall" {
+  tab = open_field()
+  wait(3s)
+  expect tab.count(css("#angle.stalled")) == 0
+  tab.type("Bridle knot", "20")
+  wait(12s)
+  expect mood_in(tab) == "Stalled" and figure_in(tab, "#angle") > 28
+  expect tab.count(css("#angle.stalled")) == 1
+}
+
+test "in still air the kite comes down, and it goes up again with the trim and line it had" {
+  tab = open_field()
+  tab.click("Still")
+  tab.type("Line to let out", "12")
+  tab.click("Dragon")
+  wait(15s)
+  expect mood_in(tab) == "Down in the grass" and text_of(tab, "#angle") == "–"
+
+  tab.click("Steady")
+  tab.click("Launch again")
+  wait(400ms)
+  expect mood_in(tab) == "Up it goes" and not tab.is_visible("Launch again")
+  expect figure_in(tab, "#height") > 8 and figure_in(tab, "#lengths") == 12
+  expect pressed(tab) == ["Dragon", "Steady"]
+}
+
+test "a slider keeps the arrow keys, and a button keeps Space" {
+  tab = open_field()
+  tab.press_in("Tail", "right")
+  expect tab.value("Tail") == "6"
+  tab.press_in("Dancer", "space")
+  expect pressed(tab) == ["Dancer", "Steady"]
+}
