@@ -12,16 +12,31 @@ const brightest_pull = 70.0
 // The path is a brush stroke that thins with age. It's red where the kite was stalled.
 pub fn path(pen: Pen, lens: Lens, outing: Outing) {
   samples = outing.history
-  pen.context.line_cap = :butt
-  for i in 1..samples.size {
+  points = samples.map(sample => lens.project(sample.position))
+  widths = List.filled_by(samples.size, i => {
     freshness = 1.0 - F64(samples.size - i) / F64(most_samples)
-    color = if samples[i].is_stalled { "255 110 80" } else { "255 248 230" }
-    ends = [lens.project(samples[i - 1].position), lens.project(samples[i].position)]
-    width = 0.8 + 0.26 * freshness * freshness * lens.scale_at(samples[i].position)
-    pen.stroke(ends, "rgb({color} / {0.9 * freshness.sqrt()})", width)
+    0.3 * freshness * lens.scale_at(samples[i].position)
+  })
+
+  stalled_widths =
+    List.filled_by(samples.size, i => if samples[i].is_stalled { widths[i] } else { 0.0 })
+  pen.fill(brush_outline(points, widths), "rgb(255 248 230 / 0.75)")
+  pen.fill(brush_outline(points, stalled_widths), "rgb(240 80 50 / 0.9)")
+}
+
+// Up one side of a stroke and back down the other. One shape has no seams, as many short lines
+// would.
+fn brush_outline(points: [Point], widths: [F64]) -> List<Point> {
+  var one_side = List<Point>(), other_side = List<Point>()
+  for i, point in points {
+    along = points[min(i + 1, points.size - 1)] - points[max(i - 1, 0)]
+    across =
+      Point { x: -along.y, y: along.x } * (0.5 * widths[i] / max(along.x.hypot(along.y), 1e-6))
+    one_side.push(point + across)
+    other_side.push(point - across)
   }
 
-  pen.context.line_cap = :round
+  one_side + other_side.reversed()
 }
 
 // Each length glows by how much harder it's pulled than the line has been of late.
@@ -54,4 +69,10 @@ pub fn drag(pen: Pen, held: Drag, tension: F64) {
   pen.stroke([start, now], "rgb(255 248 230 / 0.6)", 1.0 + min(tension / 30.0, 9.0))
   pen.dot(start, 4.0, paper)
   pen.dot(now, 9.0, paper)
+}
+
+test "a brush stroke is as wide as it's told, on both sides of its path" {
+  outline = brush_outline([Point { x: 0.0, y: 5.0 }, Point { x: 8.0, y: 5.0 }], [0.0, 4.0])
+  expect outline.map(point => (point.x, point.y))
+    == [(0.0, 5.0), (8.0, 7.0), (8.0, 3.0), (0.0, 5.0)]
 }

@@ -5,8 +5,8 @@ pub table Mood | label: Str          | advice: Str {
   launched     | "Up it goes"        | "A friend has just let go of it."
   climbing     | "Climbing"          | "The air is getting under the paper."
   steady       | "Holding steady"    | "Give it a tug, or bow the spars and see."
-  swaying      | "Swaying"           | "More bow or a shorter tail would widen the swing."
-  swooping     | "Swooping"          | "Pull as it turns to fling it wider."
+  swaying      | "Swaying"           | "It weaves from side to side, like a boat at anchor."
+  swooping     | "Swooping"          | "Flatter spars, or a few more ribbons, would calm it."
   nodding      | "Nodding"           | "The air comes so nearly edge on that the paper flaps."
   surging      | "Surging"           | "It soars until the air breaks away, drops, and tries again."
   stalled      | "Stalled"           | "The air meets it too squarely. It needs more wind, or the knot nearer its nose."
