@@ -23,7 +23,7 @@ main {
 /* The field */
 
 .stage { grid-area: stage; position: relative; min-width: 0; min-height: 0; color: var(--paper) }
-.stage canvas { position: absolute; inset: 0; width: 100%; height: 100%; cursor: grab; touch-action: none; outline-offset: -3px }
+.stage canvas { position: absolute; inset: 0; width: 100%; height: 100%; cursor: grab; touch-action: none }
 .stage canvas.held { cursor: grabbing }
 .stage header { position: absolute; top: 1.25rem; left: 1.5rem; max-width: 19rem; pointer-events: none; user-select: none }
 .stage h1 { margin: 0 0 0.35rem; font-size: 1.9rem; font-weight: 500; line-height: 1.1 }
@@ -55,6 +55,13 @@ aside button { min-width: 0; padding-inline: 0; color: var(--ink); background: v
 aside button:hover { border-color: var(--ink) }
 aside button[aria-pressed="true"] { color: var(--paper); background: var(--ink); border-color: var(--ink) }
 .presets { display: grid; grid-template-columns: repeat(3, 1fr); gap: 0.4rem }
+.closeup { position: relative }
+.closeup canvas { display: block; width: 100%; height: clamp(10rem, 100dvh - 32rem, 13.5rem); border-radius: 0.5rem; cursor: ew-resize; touch-action: pan-y }
+.closeup figcaption { position: absolute; left: 0.6rem; top: 0.35rem; color: var(--ink); pointer-events: none }
+.legs { display: grid; grid-template-columns: repeat(3, 1fr); height: 2.4rem; margin: 0.4rem 0 0; text-align: center }
+.legs dt { font-size: 0.8rem; color: var(--faded-ink) }
+.legs dd { margin: 0; font-weight: 600; font-variant-numeric: tabular-nums }
+.legs .slack { font-style: italic; color: var(--vermilion) }
 .winds { display: grid; grid-template-columns: 3rem repeat(4, 1fr); gap: 0.4rem; align-items: center; font-weight: 600 }
 .slider { display: grid; grid-template-columns: auto 1fr; gap: 0.2rem 0.5rem; align-items: baseline; font-weight: 600 }
 .slider span { grid-area: 1 / 1 }

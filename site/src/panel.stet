@@ -1,4 +1,5 @@
 // The controls beside the field.
+import ./bridle_view { BridleView }
 import ./field
 import ./rules/air { Wind }
 import ./rules/line { fewest_in_air, total_lengths }
@@ -9,6 +10,7 @@ import ./rules/trim {
 pub view Panel() {
   <aside aria-label="Trim, line and wind">
     <Presets/>
+    <BridleView/>
     <TrimSliders/>
     <Reel/>
     <Winds/>

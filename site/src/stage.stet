@@ -14,7 +14,6 @@ pub view Stage() {
       id="sky"
       role="img"
       aria-label="The kite over its field"
-      tabindex="0"
       class.held={field.grip.drag is not none}
       on.mount={await keep_painted(element, pen => paint_field(pen))}
       on.pointerdown={field.press(event)}

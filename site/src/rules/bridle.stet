@@ -14,7 +14,7 @@ pub table Leg | label: Str | anchor: Vector             | gain: F64 {
 }
 
 // Where the knot hangs, as a point on the disk, when it's at the middle mark.
-const middle_mark = Vector { y: 1.08, z: -1.96 }
+pub const middle_mark = Vector { y: 1.08, z: -1.96 }
 
 // In meters a second. The knot slides and doesn't jump, which would jolt the kite.
 const sliding_speed = 0.4

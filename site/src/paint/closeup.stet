@@ -1,0 +1,84 @@
+// The kite from the side, turned so that the air that passes it always runs from left to right. Its
+// tilt in this picture is therefore its angle to that air, however it's diving or banking.
+import browser
+import ../rules/bridle { Leg, middle_mark }
+import ../rules/disk
+import ../rules/flight { Flight }
+import ../rules/tail { tail_root }
+import ../rules/vector { Vector }
+import ./camera { Frame, Point }
+import ./kite
+import ./pen { Pen, gold, ink }
+import ./streamlines
+
+// The picture is this many meters tall.
+const meters_shown = 5.0
+
+// The kite swings about the bridle's middle mark, which stays at `pivot`. `tilt` is in radians.
+data Profile { pivot: Point, scale: F64, tilt: F64 }
+
+fn Profile.new(frame: Frame, degrees: F64) -> Profile {
+  scale = frame.height / meters_shown
+  pivot = Point { x: frame.width / 2.0 - 1.4 * scale, y: 0.64 * frame.height }
+  Profile { pivot, scale, tilt: degrees.to_radians() }
+}
+
+// The view is from a little below, so that the paper shows and the upper cords are apart.
+fn Profile.project(self, point: Vector) -> Point {
+  aft = middle_mark.y - point.y + 0.22 * point.x
+  up = point.z - middle_mark.z + 0.3 * point.x
+  (sine, cosine) = (@tilt.sin(), @tilt.cos())
+  @pivot + Point { x: aft * cosine + up * sine, y: aft * sine - up * cosine } * @scale
+}
+
+pub fn paint(pen: Pen, flight: Flight) {
+  profile = Profile(pen.frame, if flight.is_down { 0.0 } else { flight.airflow().angle })
+  pen.wash(0.0, pen.frame.height, ["#9cc4d2", "#d5e2d4"])
+  if not flight.is_down {
+    streamlines.paint(
+      pen,
+      flight,
+      profile.project(Vector { y: disk.radius }),
+      profile.project(tail_root),
+    )
+  }
+
+  kite.paint(
+    pen,
+    F64(flight.trim.bow) / 100.0,
+    0.6 * profile.scale,
+    false,
+    point => profile.project(point),
+  )
+  rigging(pen, profile, flight)
+}
+
+fn rigging(pen: Pen, profile: Profile, flight: Flight) {
+  lengths = flight.line.in_air
+  knot = place_in(profile, flight, flight.line.knot().position)
+  pen.stroke(
+    [knot, place_in(profile, flight, lengths[lengths.size - 4].far_end.position)],
+    ink,
+    1.6,
+  )
+  for leg in Leg.all {
+    tension = flight.pull_of(leg).tension
+    pen.cord(profile.project(leg.anchor), knot, tension > 0.0, 1.2 + min(tension / 40.0, 2.0))
+  }
+
+  pen.dot(knot, 8.0, ink)
+  pen.dot(knot, 6.0, gold)
+}
+
+fn place_in(profile: Profile, flight: Flight, place: Vector) -> Point {
+  profile.project(flight.disk.point_at(place - flight.disk.position))
+}
+
+test "the nose is upstream, and rises with the angle to the air" {
+  profile = Profile(Frame { width: 300.0, height: 200.0 }, 30.0)
+  spine = profile.project(tail_root) - profile.project(Vector { y: disk.radius })
+
+  // The spine is 4 m long, at 40 pixels to a meter.
+  expect spine.x.is_near(138.6, 0.1) and spine.y.is_near(80.0, 0.1)
+  expect profile.project(middle_mark) == Point { x: 94.0, y: 128.0 }
+}
