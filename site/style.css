@@ -30,6 +30,11 @@ main {
 .stage header p { margin: 0; font-size: 0.875rem; line-height: 1.45 }
 .stage kbd { color: inherit; background: rgb(255 255 255 / 0.14); border-color: rgb(255 255 255 / 0.3) }
 
+.toolbar { position: absolute; top: 1.1rem; right: 1.1rem; display: flex; gap: 0.4rem }
+.toolbar button { color: var(--paper); background: rgb(15 35 70 / 0.4); border-color: transparent; border-radius: 2rem; box-shadow: none }
+.toolbar button:hover { border-color: var(--paper) }
+.toolbar button:focus-visible { outline-color: var(--paper) }
+.toolbar button[aria-pressed="true"] { color: var(--ink); background: var(--paper) }
 .launch { position: absolute; top: 50%; left: 50%; translate: -50% -50%; padding: 0.7rem 1.4rem; height: auto; font-size: 1.1rem }
 
 /* The gauges */

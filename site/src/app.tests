@@ -37,11 +37,13 @@ fn hardest_pull(tab: BrowserTab) -> Int {
   hardest
 }
 
-test "a tap, Space, the down arrow and a drag each pull on the line" {
+test "a tap, the button, Space, the down arrow and a drag each pull on the line" {
+  set_time_limit(3m)
   tab = open_steady()
   expect hardest_pull(tab) < 105
-  match each("tap", "space", "arrow", "drag") {
+  match each("tap", "button", "space", "arrow", "drag") {
     "tap" => tab.click(css("#sky"))
+    "button" => tab.click("Tug")
     "space" => tab.press("space")
     "arrow" => tab.key_down("down")
     else => {
@@ -83,4 +85,35 @@ test "the chart draws each pull at the height that its gauge gives, out of 240 N
   for (gauge, is_hand) in [("#at-hand", true), ("#at-kite", false)] {
     expect depth_of_plot(tab, edge, is_hand).is_near(1.0 - F64(figure_in(tab, gauge)) / 240.0, 0.05)
   }
+}
+
+test "a pause holds the kite where it is, until the line is tugged" {
+  tab = open_field()
+  tab.click("Pause")
+  wait(5s)
+  expect figure_in(tab, "#height") == 16 and tab.attribute("Pause", "aria-pressed") == "true"
+  tab.click("Tug")
+  wait(4s)
+  expect figure_in(tab, "#height") > 19 and tab.attribute("Pause", "aria-pressed") == "false"
+}
+
+test "in slow motion, the two seconds of the launch take eight" {
+  tab = open_field()
+  tab.click("Slow")
+  wait(7500ms)
+  expect mood_in(tab) == "Up it goes"
+  wait(2s)
+  expect mood_in(tab) == "Climbing"
+}
+
+test "someone who asks for less motion gets a still picture at first" {
+  tab = open_blank_tab()
+  tab.set_reduced_motion(true)
+  tab.visit("/")
+  tab.set_frame_rate(10)
+  wait(4s)
+  expect figure_in(tab, "#height") == 16
+  tab.click("Pause")
+  wait(4s)
+  expect figure_in(tab, "#height") > 19
 }

@@ -10,20 +10,28 @@ import ./rules/mood { Mood }
 import ./rules/outing { Outing }
 import ./rules/reading { Reading }
 
+const slow_motion = 0.25
+
 pub var setup = Setup {}
 pub var outing = Outing(Setup {})
 pub var camera = Camera(Outing(Setup {}))
 pub var grip = Grip()
+pub var is_slow = false
+
+// Someone who has asked for less motion starts the flight themselves.
+pub var is_paused = Window.matches_media("(prefers-reduced-motion: reduce)")
 
 // These follow the flight a few times a second, since nobody can read what changes in every frame.
 pub var reading = Reading.of(Flight(Setup {}))
 pub var mood = Mood.launched
 
 task fly {
+  run while not @is_paused
+
   var last_frame = await Window.next_frame()
   loop {
     now = await Window.next_frame()
-    seconds = (now - last_frame) / 1000.0
+    seconds = (now - last_frame) / 1000.0 * (if @is_slow { slow_motion } else { 1.0 })
     last_frame = now
     @outing.advance_by(seconds, @setup, @grip.reach())
     @grip.pass_time(seconds)
@@ -62,12 +70,24 @@ pub fn set_tail(ribbons: Int) { @setup.trim.tail = ribbons.clamp(0, longest_tail
 pub fn set_lengths(lengths: Int) { @setup.lengths = lengths.clamp(fewest_in_air, total_lengths) }
 pub fn set_wind(wind: Wind) { @setup.wind = wind }
 
-pub fn launch() { @outing = Outing(@setup) }
+pub fn toggle_slow() { @is_slow = not @is_slow }
+pub fn toggle_paused() { @is_paused = not @is_paused }
 
-pub fn tug() { @grip.tug() }
+pub fn launch() {
+  @outing = Outing(@setup)
+  @is_paused = false
+}
+
+// Taking hold of the line, in any way, ends a pause.
+pub fn tug() {
+  @grip.tug()
+  @is_paused = false
+}
 
 pub fn press(event: PointerEvent) {
-  if event.button == 0 { @grip.press(event.id, (event.x, event.y)) }
+  if event.button != 0 { return }
+  @grip.press(event.id, (event.x, event.y))
+  @is_paused = false
 }
 
 pub fn move(event: PointerEvent) { @grip.move(event.id, (event.x, event.y)) }
@@ -83,6 +103,7 @@ pub fn press_key(event: KeyEvent) {
   } else if arrow_of(event) is some(key) and not is_focused("input") {
     event.prevent_default()
     @grip.hold_key(key)
+    @is_paused = false
   }
 }
 

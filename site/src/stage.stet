@@ -1,5 +1,6 @@
 // The big picture of the field, which is also where the line is held.
 import browser
+import icons { Icon }
 import ./field
 import ./paint/pen { Pen, keep_painted }
 import ./paint/scene
@@ -26,8 +27,21 @@ pub view Stage() {
       <p>"Tap the sky to tug. Drag down to pull, up to give slack, and sideways to step."</p>
       <p class="keys">"Or use " <kbd>"Space"</kbd> " and the arrow keys."</p>
     </header>
+    <Toolbar/>
     if field.outing.flight.is_down {
       <button class="primary launch" on.click={field.launch()}>"Launch again"</button>
     }
+  </div>
+}
+
+view Toolbar() {
+  <div class="toolbar">
+    <button on.click={field.tug()}><Icon name={icons.hand_grab}/><span>"Tug"</span></button>
+    <button aria-pressed={field.is_slow} on.click={field.toggle_slow()}>
+      <Icon name={icons.snail}/><span>"Slow"</span>
+    </button>
+    <button aria-pressed={field.is_paused} on.click={field.toggle_paused()}>
+      <Icon name={icons.pause}/><span>"Pause"</span>
+    </button>
   </div>
 }
