@@ -117,3 +117,12 @@ test "someone who asks for less motion gets a still picture at first" {
   wait(4s)
   expect figure_in(tab, "#height") > 19
 }
+
+test "the hum is off until it's asked for, and can be turned off again" {
+  tab = open_field()
+  for expected in ["false", "true", "false"] {
+    wait(300ms)
+    expect tab.attribute("Hum", "aria-pressed") == expected
+    tab.click("Hum")
+  }
+}

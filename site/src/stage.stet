@@ -4,6 +4,7 @@ import icons { Icon }
 import ./field
 import ./paint/pen { Pen, keep_painted }
 import ./paint/scene
+import ./sound
 
 fn paint_field(pen: Pen) {
   scene.paint(pen, field.camera.lens(pen.frame), field.outing, field.grip.drag)
@@ -42,6 +43,9 @@ view Toolbar() {
     </button>
     <button aria-pressed={field.is_paused} on.click={field.toggle_paused()}>
       <Icon name={icons.pause}/><span>"Pause"</span>
+    </button>
+    <button aria-pressed={sound.is_on} on.click={sound.toggle()}>
+      <Icon name={icons.volume_2}/><span>"Hum"</span>
     </button>
   </div>
 }

@@ -27,7 +27,10 @@ fn streamline(pen: Pen, nose: Point, heel_x: F64, gap: F64, drop: F64) -> List<P
   reach = max((heel_x - nose.x) / 2.0, 20.0)
   List.filled_by(31, i => {
     x = pen.frame.width * F64(i) / 30.0
-    Point { x, y: nose.y + gap + drop * nearness * (0.5 + 0.5 * (1.3 * (x - middle) / reach).tanh()) }
+    Point {
+      x,
+      y: nose.y + gap + drop * nearness * (0.5 + 0.5 * (1.3 * (x - middle) / reach).tanh()),
+    }
   })
 }
 
@@ -39,10 +42,12 @@ fn eddies(pen: Pen, nose: Point, heel: Point, seconds: F64) {
       x: nose.x + 35.0 + age * (heel.x - nose.x + 50.0),
       y: nose.y + age * (heel.y - nose.y) * 0.35,
     }
+
     spiral = List.filled_by(28, step => {
       angle = 0.4 * F64(step) + 7.0 * seconds
       center + Point { x: angle.cos(), y: angle.sin() } * (F64(step) * (0.2 + 0.5 * age))
     })
+
     pen.context.global_alpha = min(5.0 * age, 1.5 * (1.0 - age)).clamp(0.0, 1.0)
     pen.stroke(spiral, vermilion, 1.6)
   }

@@ -18,12 +18,12 @@ pub fn Trim.bow_share(self) -> F64 { F64(@bow) / F64(deepest_bow) }
 
 // Trims to start from. Each differs from the climber's in just one thing.
 pub table Preset | label: Str | trim: Trim {
-  climber | "Climber" | Trim {}
-  nodder | "Nodder" | Trim { knot: -18 }
-  soarer | "Soarer" | Trim { knot: 18 }
-  dancer | "Dancer" | Trim { bow: 42 }
-  dragon | "Dragon" | Trim { tail: 16 }
-  rascal | "Rascal" | Trim { tail: 0 }
+  climber        | "Climber"  | Trim {}
+  nodder         | "Nodder"   | Trim { knot: -18 }
+  soarer         | "Soarer"   | Trim { knot: 18 }
+  dancer         | "Dancer"   | Trim { bow: 42 }
+  dragon         | "Dragon"   | Trim { tail: 16 }
+  rascal         | "Rascal"   | Trim { tail: 0 }
 }
 
 pub fn describe_knot(knot: Knot) -> Text {
@@ -31,7 +31,9 @@ pub fn describe_knot(knot: Knot) -> Text {
   "{knot.abs()} cm toward the {if knot < 0 { "nose" } else { "tail" }}"
 }
 
-pub fn describe_bow(bow: Bow) -> Text { if bow == 0 { "flat" } else { "{bow} cm deep" } }
+pub fn describe_bow(bow: Bow) -> Text {
+  if bow == 0 { "flat" } else { "{bow} cm deep" }
+}
 
 pub fn describe_tail(tail: Ribbons) -> Text {
   if tail == 0 { "none" } else { tail.with_noun("ribbon", "ribbons") }
