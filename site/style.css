@@ -62,7 +62,7 @@ aside button[aria-pressed="true"] { color: var(--paper); background: var(--ink);
 .presets { display: grid; grid-template-columns: repeat(3, 1fr); gap: 0.4rem }
 .closeup { position: relative }
 .closeup canvas { display: block; width: 100%; height: clamp(10rem, 100dvh - 32rem, 13.5rem); border-radius: 0.5rem; cursor: ew-resize; touch-action: pan-y }
-.closeup figcaption { position: absolute; left: 0.6rem; top: 0.35rem; color: var(--ink); pointer-events: none }
+.closeup figcaption { position: absolute; right: 0.4rem; bottom: 3.2rem; padding: 0.1rem 0.5rem; border-radius: 1rem; color: var(--ink); background: rgb(251 241 220 / 0.75); pointer-events: none }
 .legs { display: grid; grid-template-columns: repeat(3, 1fr); height: 2.4rem; margin: 0.4rem 0 0; text-align: center }
 .legs dt { font-size: 0.8rem; color: var(--faded-ink) }
 .legs dd { margin: 0; font-weight: 600; font-variant-numeric: tabular-nums }
@@ -80,4 +80,34 @@ aside button[aria-pressed="true"] { color: var(--paper); background: var(--ink);
 
 @media (hover: none) {
   .keys { display: none }
+}
+
+/* On a middling screen the toolbar has only icons, and the mood gets a row of its own. */
+@media (width < 72rem) {
+  .toolbar button { width: 2.5rem; height: 2.5rem; padding: 0 }
+  .toolbar span { position: absolute; width: 1px; height: 1px; overflow: hidden; clip-path: inset(50%) }
+  .toolbar { flex-direction: column }
+  .gauges { grid-template-columns: auto minmax(0, 1fr); row-gap: 0.25rem }
+  .mood { grid-column: 1 / -1; height: 2.9rem }
+}
+
+/* On a narrow one the field stays in view, and the controls scroll under it. */
+@media (width < 56rem) {
+  html { scroll-padding-top: 56svh }
+  main { display: block; height: auto }
+  .stage { position: sticky; top: 0; z-index: 1; height: 54svh }
+  .stage header { top: 0.8rem; left: 1rem; max-width: min(19rem, 40%) }
+  .stage h1 { font-size: 1.4rem; margin-bottom: 0.25rem }
+  .stage header p { font-size: 0.78rem; line-height: 1.3 }
+  .toolbar { top: 0.7rem; right: 0.7rem }
+  .gauges { grid-template-columns: minmax(0, 1fr); padding-inline: 1rem }
+  .gauges dl { justify-content: space-between; gap: 0.5rem }
+  .mood { height: 3.9rem }
+  aside { padding-inline: 1rem; border-left: 0; border-top: 1px solid var(--rule) }
+}
+
+/* A phone on its side has no height to spare, so the field and the controls scroll together. */
+@media (width < 56rem) and (height < 30rem) {
+  html { scroll-padding-top: 0 }
+  .stage { position: relative; height: 82svh }
 }

@@ -1,3 +1,4 @@
+import widgets/tooltips
 import ./field
 import ./gauges { Gauges }
 import ./panel { Panel }
@@ -8,5 +9,6 @@ view Page() {
     <Stage/>
     <Gauges/>
     <Panel/>
+    <tooltips.Tooltips/>
   </main>
 }

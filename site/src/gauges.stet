@@ -34,7 +34,7 @@ pub view Gauges() {
         aria-label="The pull at the hand and at the kite"
         on.mount={await keep_painted(element, pen => chart.paint(pen, field.outing))}
       ></canvas>
-      <figcaption>"Both pulls, over the last four seconds"</figcaption>
+      <figcaption>"Both pulls, last 4 seconds"</figcaption>
     </figure>
   </section>
 }

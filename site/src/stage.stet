@@ -37,14 +37,24 @@ pub view Stage() {
 
 view Toolbar() {
   <div class="toolbar">
-    <button on.click={field.tug()}><Icon name={icons.hand_grab}/><span>"Tug"</span></button>
-    <button aria-pressed={field.is_slow} on.click={field.toggle_slow()}>
+    <button data-tip="Give the line a quick tug" on.click={field.tug()}>
+      <Icon name={icons.hand_grab}/><span>"Tug"</span>
+    </button>
+    <button
+      data-tip="Quarter speed, to watch a tug travel"
+      aria-pressed={field.is_slow}
+      on.click={field.toggle_slow()}
+    >
       <Icon name={icons.snail}/><span>"Slow"</span>
     </button>
-    <button aria-pressed={field.is_paused} on.click={field.toggle_paused()}>
+    <button
+      data-tip="Hold everything still"
+      aria-pressed={field.is_paused}
+      on.click={field.toggle_paused()}
+    >
       <Icon name={icons.pause}/><span>"Pause"</span>
     </button>
-    <button aria-pressed={sound.is_on} on.click={sound.toggle()}>
+    <button data-tip="Hear the kite hum" aria-pressed={sound.is_on} on.click={sound.toggle()}>
       <Icon name={icons.volume_2}/><span>"Hum"</span>
     </button>
   </div>
