@@ -24,14 +24,14 @@ test "each slider says where it is, and a preset is marked only while the trim m
   expect tab.value("Bridle knot") == "18" and pressed(tab) == ["Soarer", "Fresh"]
 }
 
-test "the reel takes time, and its two counts make forty all the way out and in" {
+test "the reel takes time, and its two counts make forty on the way out and in" {
   tab = open_field()
   expect text_of(tab, "#lengths") == "20 in the air + 20 on the reel = 40"
   var counts = Set<Int>()
   for wanted in [26, 15] {
     tab.type("Line to let out", "{wanted}")
     for _ in 0..20 {
-      wait(200ms)
+      wait(400ms)
       in_air = figure_in(tab, "#lengths")
       counts.add(in_air)
       expect text_of(tab, "#lengths") == "{in_air} in the air + {40 - in_air} on the reel = 40"
@@ -66,7 +66,7 @@ test "in still air the kite comes down, and it goes up again with the trim and l
   tab.click("Still")
   tab.type("Line to let out", "12")
   tab.click("Dragon")
-  wait(15s)
+  wait(20s)
   expect mood_in(tab) == "Down in the grass" and text_of(tab, "#angle") == "–"
 
   tab.click("Steady")

@@ -54,8 +54,8 @@ test "letting go after a pull slackens a leg of the bridle" {
 test "in still air the kite comes down and lies flat, but reeling in holds it up" {
   still = Setup { wind: :still, lengths: 40 }
   var idle = Flight(still), reeled = Flight(still)
-  fly(edit idle, 4.0, still)
-  fly(edit reeled, 4.0, Setup { ..still, lengths: 10 })
+  fly(edit idle, 8.0, still)
+  fly(edit reeled, 8.0, Setup { ..still, lengths: 10 })
   expect reeled.disk.position.y > idle.disk.position.y + 3.0
 
   fly(edit idle, 30.0, still)

@@ -17,8 +17,9 @@ const one_length = Cord { length: 1.0, stiffness: 650.0, damping: 2.7 }
 const length_mass = 0.133
 const length_drag = 0.021
 
-// The reel turns by a notch in each tick, which is four lengths a second.
-const notches_per_length = 75
+// The reel turns by a notch in each tick, which is two lengths a second. Any faster, and reeling in
+// would tow the kite over the flyer's head.
+const notches_per_length = 150
 
 // The reel gives line only while it's pulled this hard, so that loose line doesn't pile up.
 const reel_friction = 20.0

@@ -4,9 +4,9 @@ import ./outing { Outing, Sample }
 pub table Mood | label: Str          | advice: Str {
   launched     | "Up it goes"        | "A friend has just let go of it."
   climbing     | "Climbing"          | "The air is getting under the paper."
-  steady       | "Holding steady"    | "Give it a tug, or bow the spars and see."
+  steady       | "Holding steady"    | "Tug it, or change the trim. A short line makes it livelier."
   swaying      | "Swaying"           | "It weaves from side to side, like a boat at anchor."
-  swooping     | "Swooping"          | "Flatter spars, or a few more ribbons, would calm it."
+  swooping     | "Swooping"          | "Less bow or a little more tail would calm it."
   nodding      | "Nodding"           | "The air comes so nearly edge on that the paper flaps."
   surging      | "Surging"           | "It soars until the air breaks away, drops, and tries again."
   stalled      | "Stalled"           | "The air meets it too squarely. It needs more wind, or the knot nearer its nose."

@@ -1,6 +1,6 @@
 import ./flight { Setup }
 import ./hand { Reach }
-import ./trim { Trim }
+import ./trim { Preset, Trim }
 
 // Flies on for some seconds, and returns the mood at the end of each.
 fn moods(edit flown: Outing, seconds: Int, setup: Setup) -> List<Mood> {
@@ -58,4 +58,13 @@ test "when the wind dies it stalls, and ends in the grass" {
 
 test "with the knot at the nose it has less lift, and first sinks to a lower place" {
   expect moods_after(Setup { trim: Trim { knot: -20 } })[..5].has(:sinking)
+}
+
+test "it can be reeled all the way in without a crash, and is livelier there, as the advice says" {
+  expect moods_after(Setup { lengths: 10 })[30..].all(mood => mood is :swaying | :swooping)
+}
+
+test "the rascal dances, and stays up for a minute" {
+  seen = moods_after(Setup { trim: Preset.rascal.trim })
+  expect seen.has(:swooping) and not seen.has(:down)
 }

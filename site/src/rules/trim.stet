@@ -23,7 +23,7 @@ pub table Preset | label: Str | trim: Trim {
   soarer         | "Soarer"   | Trim { knot: 18 }
   dancer         | "Dancer"   | Trim { bow: 42 }
   dragon         | "Dragon"   | Trim { tail: 16 }
-  rascal         | "Rascal"   | Trim { tail: 0 }
+  rascal         | "Rascal"   | Trim { tail: 1 }
 }
 
 pub fn describe_knot(knot: Knot) -> Text {
