@@ -105,4 +105,10 @@ pub fn Lens.project(self, place: Vector) -> Point {
   Point { x: @center + place.dot(rightward) * scale, y: @horizon - (place.y - eye_height) * scale }
 }
 
+pub fn Lens.shows(self, place: Vector) -> Bool {
+  point = @project(place)
+  is_in_front = depth_of(place, @distance) > nearest_depth
+  is_in_front and 0.0 < point.x < @frame.width and 0.0 < point.y < @frame.height
+}
+
 pub fn Lens.eye(self) -> Vector { forward * -@distance + Vector { y: eye_height } }

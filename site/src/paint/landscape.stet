@@ -6,6 +6,11 @@ import ../rules/vector { Vector }
 import ./camera { Lens, Point, forward, rightward }
 import ./pen { Pen, scatter }
 
+// The tufts of grass are thickest near the camera.
+const tufts = List.filled_by(600, i => {
+  rightward * (90.0 * scatter(i, 1) - 40.0) + forward * (60.0 * scatter(i, 2).powi(2) - 21.0)
+})
+
 pub fn paint(pen: Pen, lens: Lens, air: Air) {
   pen.wash(0.0, lens.horizon + 1.0, ["#1f4f82", "#3778a6", "#6aa6bf", "#b4d0c8", "#f8dcab"])
   sun(pen, lens)
@@ -16,6 +21,7 @@ pub fn paint(pen: Pen, lens: Lens, air: Air) {
   pen.wash(lens.horizon, lens.frame.height, ["#c9c36c", "#93a84f", "#5d8543"])
   for i in 0..9 { pine(pen, lens, i) }
   grass(pen, lens, air)
+  seeds(pen, lens, air)
 }
 
 fn sun(pen: Pen, lens: Lens) {
@@ -82,23 +88,39 @@ fn pine(pen: Pen, lens: Lens, index: Int) {
 // The tufts lean with the wind, and stand straight when it's still.
 fn grass(pen: Pen, lens: Lens, air: Air) {
   pen.context.begin_path()
-  for i in 0..420 {
-    root =
-      rightward * (90.0 * scatter(i, 1) - 40.0) + forward * (50.0 * scatter(i, 2).powi(2) - 9.0)
+  for root in tufts {
+    if not lens.shows(root) { continue }
     wave = 1.0 + 0.5 * (0.5 * (root.z - air.traveled)).sin()
-    lean = air.wind_at(root) * (0.04 * wave)
-    for blade in -1..=1 {
-      tip = root
-        + lean
-        + rightward * (0.09 * F64(blade))
-        + Vector { y: 0.16 + 0.16 * scatter(i, blade + 5) }
-      (from, to) = (lens.project(root), lens.project(tip))
-      pen.context.move_to(from.x + F64(blade), from.y)
-      pen.context.quadratic_curve_to(from.x + F64(blade), (from.y + to.y) / 2.0, to.x, to.y)
+    top = root + air.wind_at(root) * (0.04 * wave) + Vector { y: 0.24 }
+    from = lens.project(root)
+    for blade in [-1.0, 0.0, 1.0] {
+      to = lens.project(top + rightward * (0.09 * blade) - Vector { y: 0.06 * blade.abs() })
+      pen.context.move_to(from.x + blade, from.y)
+      pen.context.quadratic_curve_to(from.x + blade, (from.y + to.y) / 2.0, to.x, to.y)
     }
   }
 
   pen.context.stroke_style = "rgb(52 94 52 / 0.5)"
   pen.context.line_width = 1.0
   pen.context.stroke()
+}
+
+// Seeds ride the wind, each with a streak as long as its speed. In still air they hang.
+fn seeds(pen: Pen, lens: Lens, air: Air) {
+  for i in 0..45 {
+    journey = (scatter(i, 1) + air.traveled / 60.0).floor_mod(1.0)
+    place = Vector {
+      x: 44.0 * scatter(i, 2) - 32.0,
+      y: 4.0 + 34.0 * scatter(i, 3) + 0.6 * (18.0 * journey + F64(i)).sin(),
+      z: 60.0 * journey - 15.0,
+    }
+
+    if not lens.shows(place) { continue }
+
+    // Each fades in and out, so that none is seen to start its journey again.
+    opacity = (pi * journey).sin()
+    streak = [lens.project(place - air.wind_at(place) * 0.22), lens.project(place)]
+    pen.stroke(streak, "rgb(255 250 235 / {0.22 * opacity})", 1.0)
+    pen.dot(streak[1], 1.3, "rgb(255 250 235 / {0.7 * opacity})")
+  }
 }
