@@ -138,3 +138,8 @@ test "the page fits a phone, a tablet and a small laptop" {
     expect tab.bounding_box(css("#sky")).height > 300.0
   }
 }
+
+test "nothing that someone clicks or types breaks the page" {
+  set_time_limit(3m)
+  open_field().run_random_steps(40)
+}
