@@ -5,7 +5,12 @@ import ./panel { Panel }
 import ./stage { Stage }
 
 view Page() {
-  <main class="light" on.keydown={field.press_key(event)} on.keyup={field.release_key(event)}>
+  <main
+    class="light"
+    on.keydown={field.press_key(event)}
+    on.keyup={field.release_key(event)}
+    on.click={field.free_space_bar(event)}
+  >
     <Stage/>
     <Gauges/>
     <Panel/>

@@ -56,6 +56,13 @@ test "a tap, the button, Space, the down arrow and a drag each pull on the line"
   expect hardest_pull(tab) > 140
 }
 
+test "Space still tugs after a button has been clicked, and doesn't press that again" {
+  tab = open_steady()
+  tab.click("Hum")
+  tab.press("space")
+  expect hardest_pull(tab) > 140 and tab.attribute("Hum", "aria-pressed") == "true"
+}
+
 test "a touch that's interrupted lets go of the line without tugging it" {
   tab = open_blank_tab()
   tab.add_touch_screen()

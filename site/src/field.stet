@@ -111,6 +111,14 @@ pub fn release_key(event: KeyEvent) {
   if arrow_of(event) is some(key) { @grip.release_key(key) }
 }
 
+// A button that's clicked would otherwise keep the focus, and the next Space would press it again
+// and not tug. A click that comes from the keyboard has no count.
+pub fn free_space_bar(event: PointerEvent) {
+  if event.click_count > 0 and is_focused("button") {
+    document.active_element?.as<HTMLElement>()?.blur()
+  }
+}
+
 fn arrow_of(event: KeyEvent) -> Key? { Key.all.first_where(key => key.event_key == event.key) }
 
 fn is_focused(selector: Str) -> Bool { document.active_element?.matches(selector) else false }
