@@ -9,7 +9,7 @@ view Page() {
     class="light"
     on.keydown={field.press_key(event)}
     on.keyup={field.release_key(event)}
-    on.click={field.free_space_bar(event)}
+    on.pointerup={field.free_space_bar()}
   >
     <Stage/>
     <Gauges/>

@@ -112,11 +112,9 @@ pub fn release_key(event: KeyEvent) {
 }
 
 // A button that's clicked would otherwise keep the focus, and the next Space would press it again
-// and not tug. A click that comes from the keyboard has no count.
-pub fn free_space_bar(event: PointerEvent) {
-  if event.click_count > 0 and is_focused("button") {
-    document.active_element?.as<HTMLElement>()?.blur()
-  }
+// and not tug.
+pub fn free_space_bar() {
+  if is_focused("button") { document.active_element?.as<HTMLElement>()?.blur() }
 }
 
 fn arrow_of(event: KeyEvent) -> Key? { Key.all.first_where(key => key.event_key == event.key) }
