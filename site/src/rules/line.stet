@@ -100,6 +100,13 @@ fn Line.first_cord(self) -> Cord {
 pub fn Line.advance(edit self, hand: Bead, from_bridle: Vector, air: Air) {
   claim @on_reel == old @on_reel
 
+  // Beyond the first, a length's pull comes only from where its own two ends were, and never
+  // from the hand.
+  spec before = old @in_air
+  claim every i in 1..@in_air.size {
+    identical(@in_air[i].pull, one_length.pull(before[i - 1].far_end, before[i].far_end))
+  }
+
   @in_air[0].pull = @first_cord().pull(hand, @in_air[0].far_end)
   for i in 1..@in_air.size {
     @in_air[i].pull = one_length.pull(@in_air[i - 1].far_end, @in_air[i].far_end)
