@@ -39,3 +39,18 @@ test "a nodding kite's lower cord goes slack and taut by turns" {
 
   expect 2 <= slack_times <= 18
 }
+
+test "the close-up tilts the kite by the angle that the gauge gives" {
+  tab = open_field()
+  tab.type("Bridle knot", "20")
+  wait(12s)
+  tilt = F64(figure_in(tab, "#angle")).to_radians()
+  box = tab.bounding_box(css("#bridle"))
+
+  // Seen from the pivot, this spot in the red border is 2.93 m aft and 1.96 m up before the tilt.
+  scale = box.height / 5.0
+  x = box.width / 2.0 + scale * (2.93 * tilt.cos() + 1.96 * tilt.sin() - 1.4)
+  y = 0.64 * box.height + scale * (2.93 * tilt.sin() - 1.96 * tilt.cos())
+  color = tab.color_at(css("#bridle"), x, y)
+  expect tilt > 0.6 and color.r > 170 and color.g < 100
+}

@@ -85,3 +85,38 @@ test "the path is red where the kite was stalled" {
   expect earlier.is_stalled
     and has_near(tab, lens.project(earlier.position), color => is_red(color))
 }
+
+test "a long tail is drawn down to its last ribbon" {
+  tab = open_field()
+  tab.click("Dragon")
+  wait(6s)
+  (outing, lens) = flown_like(tab, Setup { trim: Preset.dragon.trim }, 6)
+  ribbons = outing.flight.tail.ribbons
+
+  // The ribbon itself is looked for, since a frame's delay would move its paper bow out of the row.
+  last_ribbon = lens.project((ribbons[14].position + ribbons[15].position) / 2.0)
+  expect has_near(tab, last_ribbon, color => color.r > 200)
+  expect not has_near(tab, last_ribbon + Point { x: 0.0, y: 30.0 }, color => color.r > 200)
+}
+
+test "the flyer steps aside while an arrow is held, and back when it's let go or the tab is left" {
+  tab = open_field()
+  wait(3s)
+  (_, lens) = flown_like(tab, Setup {}, 3)
+  coat = lens.project(Vector { x: -0.25, y: 1.1, z: -0.3 })
+  expect has_near(tab, coat, color => is_ink(color))
+  tab.key_down("left")
+  wait(600ms)
+  expect not has_near(tab, coat, color => is_ink(color))
+
+  if each(true, false) {
+    tab.key_up("left")
+  } else {
+    tab.hide()
+    tab.show()
+  }
+
+  wait(600ms)
+  (_, later) = flown_like(tab, Setup {}, 4)
+  expect has_near(tab, later.project(Vector { x: -0.25, y: 1.1, z: -0.3 }), color => is_ink(color))
+}
