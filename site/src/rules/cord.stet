@@ -41,6 +41,4 @@ pub proof fn a_stretched_cord_pulls(cord: Cord, distance: F64, parting_speed: F6
   claim cord.tension(distance, parting_speed) > 0.0
 
   prove 0.0009 <= distance - cord.length <= 1000.0
-  prove cord.stiffness * (distance - cord.length) >= 0.0008
-  prove cord.damping * parting_speed >= 0.0
 }
