@@ -2,13 +2,13 @@
 import browser
 import ./paint/camera { Camera }
 import ./rules/air { Wind }
-import ./rules/line { fewest_in_air, total_lengths }
-import ./rules/trim { Trim, deepest_bow, longest_slide, longest_tail }
 import ./rules/flight { Flight, Setup }
 import ./rules/grip { Grip, Key }
+import ./rules/line { fewest_in_air, total_lengths }
 import ./rules/mood { Mood }
 import ./rules/outing { Outing }
 import ./rules/reading { Reading }
+import ./rules/trim { Trim, deepest_bow, longest_slide, longest_tail }
 
 const slow_motion = 0.25
 

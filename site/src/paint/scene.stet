@@ -2,6 +2,7 @@
 import browser
 import ../rules/bridle { Leg }
 import ../rules/flight { Flight }
+import ../rules/grip { Drag }
 import ../rules/outing { Outing }
 import ../rules/tail { tail_root }
 import ../rules/vector { Vector }
@@ -9,9 +10,8 @@ import ./camera { Lens, Point }
 import ./flyer
 import ./kite
 import ./landscape
-import ./traces
-import ../rules/grip { Drag }
 import ./pen { Pen, gold, ink, paper, vermilion }
+import ./traces
 
 pub fn paint(pen: Pen, lens: Lens, outing: Outing, drag: Drag?) {
   flight = outing.flight

@@ -12,7 +12,7 @@ import ./tail { Tail, tail_root }
 import ./trim { Trim }
 import ./vector { Vector }
 
-// A friend holds the kite up on a hillock, this many radians above the horizon, and lets go.
+// In radians: how far above the horizon the kite starts, and how far its nose is raised.
 const launch_elevation = 0.62
 const launch_pitch = 0.65
 

@@ -2,7 +2,7 @@
 import ./outing { Outing, Sample }
 
 pub table Mood | label: Str          | advice: Str {
-  launched     | "Up it goes"        | "A friend has just let go of it."
+  launched     | "Up it goes"        | "It's finding the air."
   climbing     | "Climbing"          | "The air is getting under the paper."
   steady       | "Holding steady"    | "Tug it, or change the trim. A short line makes it livelier."
   swaying      | "Swaying"           | "It weaves from side to side, like a boat at anchor."
