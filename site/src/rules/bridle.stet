@@ -36,7 +36,8 @@ pub fn Bridle.cord(self, leg: Leg) -> Cord {
 
 // What one leg does to the disk.
 pub fn Bridle.pull(self, leg: Leg, disk: Disk, knot: Bead) -> Pull {
-  claim if not is_taut(@cord(leg), disk.bead_at(leg.anchor), knot) { result == Pull {} }
+  claim identical(result, @cord(leg).pull(disk.bead_at(leg.anchor), knot))
+  claim if not is_taut(@cord(leg), disk.bead_at(leg.anchor), knot) { identical(result, Pull {}) }
   claim result.tension >= 0.0
 
   @cord(leg).pull(disk.bead_at(leg.anchor), knot)

@@ -14,7 +14,7 @@ pub spec fn is_taut(cord: Cord, end: Bead, other_end: Bead) -> Bool {
 }
 
 pub fn Cord.pull(self, end: Bead, other_end: Bead) -> Pull {
-  claim if not is_taut(self, end, other_end) { result == Pull {} }
+  claim if not is_taut(self, end, other_end) { identical(result, Pull {}) }
 
   // It never pushes, even when its ends are rushing together.
   claim result.tension >= 0.0

@@ -3,7 +3,7 @@ import math { tau }
 import ./air { Air, Wind }
 import ./bead { Bead, tick }
 import ./bridle { Bridle, Leg }
-import ./cord { Pull }
+import ./cord { Pull, is_taut }
 import ./disk { Disk, Load, radius }
 import ./hand { Reach, resting_place }
 import ./line { Lengths, Line }
@@ -72,6 +72,16 @@ pub fn Flight.pull_of(self, leg: Leg) -> Pull { @bridle.pull(leg, @disk, @line.k
 pub fn Flight.advance(edit self, setup: Setup, reach: Reach) {
   claim @line.on_reel + @line.in_air.size == 40
 
+  // The kite is moved by the air, the cords that are taut and its tail, and by nothing else.
+  claim last Tail.advance returned from_tail
+    and identical(@disk, kite_after_tick(old self, @air, @bridle, setup.trim, from_tail))
+
+  // The line's end gets the opposite of what those cords give the kite.
+  claim Line.advance.calls.size == 1
+  claim every Line.advance(_, _, on_knot, _) returned _ {
+    identical(on_knot, force_on_knot(old self, @bridle))
+  }
+
   @follow(setup)
   @hand = hand.moved(@hand, reach, @line.pull_at_hand().force)
 
@@ -93,7 +103,42 @@ pub fn Flight.advance(edit self, setup: Setup, reach: Reach) {
   @ticks += 1
 }
 
+// What one leg gives the kite, which is nothing unless it's taut.
+spec fn force_if_taut(before: Flight, bridle: Bridle, leg: Leg) -> Vector {
+  (cord, anchor, knot) = (bridle.cord(leg), before.disk.bead_at(leg.anchor), before.line.knot())
+  if is_taut(cord, anchor, knot) { cord.pull(anchor, knot).force } else { Vector {} }
+}
+
+spec fn force_on_knot(before: Flight, bridle: Bridle) -> Vector {
+  Vector {}
+    - force_if_taut(before, bridle, :left)
+    - force_if_taut(before, bridle, :right)
+    - force_if_taut(before, bridle, :lower)
+}
+
+// `air` and `bridle` are as the tick leaves them, since they change before anything moves.
+spec fn kite_after_tick(
+  before: Flight,
+  air: Air,
+  bridle: Bridle,
+  trim: Trim,
+  from_tail: Vector,
+) -> Disk {
+  var kite = before.disk
+  airflow = Airflow(air.wind_at(kite.position), kite)
+  var load = if before.is_down { grass_load(kite) } else { airflow.load_on(kite, trim.bow_share()) }
+  load.add(force_if_taut(before, bridle, :left), kite.arm_to(Leg.left.anchor))
+  load.add(force_if_taut(before, bridle, :right), kite.arm_to(Leg.right.anchor))
+  load.add(force_if_taut(before, bridle, :lower), kite.arm_to(Leg.lower.anchor))
+  load.add(from_tail, kite.arm_to(tail_root))
+  kite.advance(load)
+  kite
+}
+
 fn Flight.follow(edit self, setup: Setup) {
+  claim identical(@disk, old @disk) and identical(@line.knot(), old @line.knot())
+  claim @trim == setup.trim and @is_down == old @is_down
+
   // Left alone, a dance takes half a minute to grow. A puff shows at once how a new trim behaves.
   if setup.trim != @trim { @air.start_puff() }
   @trim = setup.trim

@@ -1,3 +1,7 @@
+type Tenths = Int where -10 <= it <= 10
+
+const calm = Setup { wind: :still, trim: Trim { tail: 0 } }
+
 fn fly(edit flight: Flight, seconds: F64, setup: Setup, reach: Reach = Reach()) {
   for _ in 0..(seconds / tick).round().to_int_clamped() { flight.advance(setup, reach) }
 }
@@ -51,6 +55,53 @@ test "letting go after a pull slackens a leg of the bridle" {
   expect has_gone_slack
 }
 
+// A kite with no tail that's at rest in still air, with the knot at this point on the disk.
+fn becalmed(knot: Vector) -> Flight {
+  var flight = Flight(calm)
+  flight.disk.position = flight.line.knot().position - flight.disk.arm_to(knot)
+  flight
+}
+
+// The force in one tick that moved the kite, less its weight.
+fn force_on_kite(knot: Vector) -> Vector {
+  var flight = becalmed(knot)
+  flight.advance(calm, Reach())
+  flight.disk.velocity * (7.35 / tick) + Vector { y: 19.4 }
+}
+
+// The force in one tick that moved the line's end, beyond what moves it with no kite there.
+fn force_on_line(knot: Vector) -> Vector {
+  var flight = becalmed(knot)
+  var bare = copy flight.line
+  bare.advance(flight.hand, Vector {}, flight.air)
+  flight.advance(calm, Reach())
+  (flight.line.knot().velocity - bare.knot().velocity) * (0.133 / tick)
+}
+
+test "the kite and the line feel each cord by its stretch, and feel nothing of a slack one" (
+  across: Tenths,
+  along: Tenths,
+  outward: Tenths,
+) {
+  mark = Vector { y: 1.08, z: -1.96 }
+  knot = mark + Vector { x: F64(across), y: F64(along), z: F64(outward) } / 20.0
+  var expected = Vector {}
+  for anchor in [Vector { x: -0.9, y: 1.2 }, Vector { x: 0.9, y: 1.2 }, Vector { y: -1.05 }] {
+    stretch = (knot - anchor).length() - (mark - anchor).length()
+    expected += (knot - anchor).direction() * (2100.0 * max(stretch, 0.0))
+  }
+
+  in_field = becalmed(knot).disk.arm_to(expected)
+  expect (force_on_kite(knot) - in_field).length() < 1e-6
+  expect (force_on_line(knot) + in_field).length() < 1e-6
+}
+
+test "a kite whose cords are all slack falls freely, and one that's held doesn't" {
+  expect force_on_kite(Vector { y: 0.5, z: -1.0 }).length() < 1e-9
+  expect force_on_line(Vector { y: 0.5, z: -1.0 }) == Vector {}
+  expect force_on_kite(Vector { y: 1.08, z: -2.0 }).length() > 150.0
+}
+
 test "in still air the kite comes down and lies flat, but reeling in holds it up" {
   still = Setup { wind: :still, lengths: 40 }
   var idle = Flight(still), reeled = Flight(still)
@@ -61,8 +112,6 @@ test "in still air the kite comes down and lies flat, but reeling in holds it up
   fly(edit idle, 30.0, still)
   expect idle.is_down and idle.disk.position.y.abs() < 0.1 and idle.disk.back.y.abs() > 0.99
 }
-
-type Tenths = Int where -10 <= it <= 10
 
 // Nothing in the flight is further from the flyer than a badly stretched line could reach.
 fn is_sound(flight: Flight) -> Bool {

@@ -54,6 +54,7 @@ pub fn Line.turn_reel(edit self, wanted: Lengths, hand: Bead) {
   claim (@in_air.size - wanted).abs() <= (old @in_air.size - wanted).abs()
   claim (@notches_in_air() - old @notches_in_air()).abs() <= 1
   claim if old @in_air.size > wanted { @notches_in_air() == old @notches_in_air() - 1 }
+  claim identical(@knot(), old @knot())
 
   if @in_air.size > wanted {
     @wind_in()
