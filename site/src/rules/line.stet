@@ -101,11 +101,16 @@ fn Line.first_cord(self) -> Cord {
 pub fn Line.advance(edit self, hand: Bead, from_bridle: Vector, air: Air) {
   claim @on_reel == old @on_reel
 
-  // Beyond the first, a length's pull comes only from where its own two ends were, and never
-  // from the hand.
+  // A length's pull comes only from where its own two ends were, so only the first feels the hand.
   spec before = old @in_air
+  claim identical(@in_air[0].pull, (old self).first_cord().pull(hand, before[0].far_end))
   claim every i in 1..@in_air.size {
     identical(@in_air[i].pull, one_length.pull(before[i - 1].far_end, before[i].far_end))
+  }
+
+  // A bead is moved only by the air and what's tied to it.
+  claim every i in 0..@in_air.size {
+    identical(@in_air[i].far_end, bead_after_tick(before[i].far_end, @in_air, i, from_bridle, air))
   }
 
   @in_air[0].pull = @first_cord().pull(hand, @in_air[0].far_end)
@@ -113,10 +118,65 @@ pub fn Line.advance(edit self, hand: Bead, from_bridle: Vector, air: Air) {
     @in_air[i].pull = one_length.pull(@in_air[i - 1].far_end, @in_air[i].far_end)
   }
 
+  spec pulled = @in_air
   for i in 0..@in_air.size {
+    invariant every j in 0..@in_air.size { identical(@in_air[j].pull, pulled[j].pull) }
+    invariant every j in i..@in_air.size { identical(@in_air[j].far_end, before[j].far_end) }
+    invariant every j in 0..i {
+      identical(@in_air[j].far_end, bead_after_tick(before[j].far_end, pulled, j, from_bridle, air))
+    }
+
     outward = if i + 1 < @in_air.size { @in_air[i + 1].pull.force } else { from_bridle }
     edit length = @in_air[i]
     drag = length.far_end.drag_in(air.wind_at(length.far_end.position), length_drag)
     length.far_end.advance(outward - length.pull.force + drag, length_mass)
+  }
+}
+
+// The far end of length `i`, once the pulls in `lengths` have acted on it.
+spec fn bead_after_tick(
+  before: Bead,
+  lengths: [Length],
+  i: Int,
+  from_bridle: Vector,
+  air: Air,
+) -> Bead {
+  require 0 <= i < lengths.size
+
+  outward = if i == lengths.size - 1 { from_bridle } else { lengths[i + 1].pull.force }
+  drag = before.drag_in(air.wind_at(before.position), length_drag)
+  var bead = before
+  bead.advance(outward - lengths[i].pull.force + drag, length_mass)
+  bead
+}
+
+spec fn Line.after_tick(self, hand: Bead, from_bridle: Vector, air: Air) -> Line {
+  var line = self
+  line.advance(hand, from_bridle, air)
+  line
+}
+
+// No tug can outrun the line. Take two lines that are alike from some bead to the kite. A tick
+// later they're still alike from the next bead on, whatever their hands did.
+pub proof fn a_tug_crosses_one_length_a_tick(
+  alone: Line,
+  tugged: Line,
+  from: Size,
+  still_hand: Bead,
+  tugging_hand: Bead,
+  from_bridle: Vector,
+  air: Air,
+) {
+  require are_alike_from(from, alone, tugged)
+  claim are_alike_from(
+    from + 1,
+    alone.after_tick(still_hand, from_bridle, air),
+    tugged.after_tick(tugging_hand, from_bridle, air),
+  )
+}
+
+spec fn are_alike_from(from: Int, one: Line, other: Line) -> Bool {
+  one.in_air.size == other.in_air.size and every i in 0..one.in_air.size {
+    i < from or identical(one.in_air[i].far_end, other.in_air[i].far_end)
   }
 }
