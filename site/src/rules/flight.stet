@@ -60,17 +60,28 @@ pub fn Flight.seconds(self) -> F64 { F64(@ticks) * tick }
 
 pub fn Flight.airflow(self) -> Airflow {
   claim identical(result.passing, @air.wind_at(@disk.position) - @disk.velocity)
+  claim identical(result.angle, sail.angle_to_paper(result.passing, @disk.back))
 
   Airflow(@air.wind_at(@disk.position), @disk)
 }
 
-pub fn Flight.is_stalled(self) -> Bool { not @is_down and @airflow().is_stalled() }
+pub fn Flight.is_stalled(self) -> Bool {
+  claim result == (not @is_down and @airflow().angle.abs() > 28.0)
 
-pub fn Flight.pull_of(self, leg: Leg) -> Pull { @bridle.pull(leg, @disk, @line.knot()) }
+  not @is_down and @airflow().is_stalled()
+}
+
+pub fn Flight.pull_of(self, leg: Leg) -> Pull {
+  claim identical(result, @bridle.cord(leg).pull(@disk.bead_at(leg.anchor), @line.knot()))
+
+  @bridle.pull(leg, @disk, @line.knot())
+}
 
 // Moves everything on by one tick.
 pub fn Flight.advance(edit self, setup: Setup, reach: Reach) {
   claim @line.on_reel + @line.in_air.size == 40
+  claim (@line.in_air.size - setup.lengths).abs() <= (old @line.in_air.size - setup.lengths).abs()
+  claim @is_down == (old @is_down or lowest_height(@disk) <= 0.0)
 
   // The kite is moved by the air, the cords that are taut and its tail, and by nothing else.
   claim last Tail.advance returned from_tail

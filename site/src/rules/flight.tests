@@ -113,6 +113,31 @@ test "in still air the kite comes down and lies flat, but reeling in holds it up
   expect idle.is_down and idle.disk.position.y.abs() < 0.1 and idle.disk.back.y.abs() > 0.99
 }
 
+test "a kite is down as soon as its rim touches the grass, and no wind or tug lifts it again" {
+  still = Setup { wind: :still }
+  var flight = Flight(still)
+  while not flight.is_down {
+    expect lowest_of_rim(flight.disk) > 0.0
+    flight.advance(still, Reach())
+  }
+
+  expect lowest_of_rim(flight.disk).is_near(0.0, 0.03)
+  fly(edit flight, 10.0, still)
+  for second in 0..20 {
+    fly(edit flight, 1.0, Setup { wind: :fresh, lengths: 10 }, Reach(pull: F64(second % 2)))
+    expect flight.is_down and not flight.is_stalled() and lowest_of_rim(flight.disk) < 0.2
+  }
+}
+
+fn lowest_of_rim(disk: Disk) -> F64 {
+  heights = List.filled_by(72, i => {
+    angle = F64(5 * i).to_radians()
+    disk.bead_at(Vector { x: angle.cos(), y: angle.sin() } * 2.0).position.y
+  })
+
+  heights.min() else panic("the rim has points")
+}
+
 // Nothing in the flight is further from the flyer than a badly stretched line could reach.
 fn is_sound(flight: Flight) -> Bool {
   beads = flight.line.in_air.map(length => length.far_end) + flight.tail.ribbons

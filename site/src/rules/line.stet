@@ -54,6 +54,10 @@ pub fn Line.turn_reel(edit self, wanted: Lengths, hand: Bead) {
   claim (@in_air.size - wanted).abs() <= (old @in_air.size - wanted).abs()
   claim (@notches_in_air() - old @notches_in_air()).abs() <= 1
   claim if old @in_air.size > wanted { @notches_in_air() == old @notches_in_air() - 1 }
+  claim if old @in_air.size < wanted and old @pull_at_hand().tension > 20.0 {
+    @notches_in_air() == old @notches_in_air() + 1
+  }
+
   claim identical(@knot(), old @knot())
 
   if @in_air.size > wanted {

@@ -39,7 +39,7 @@ pub fn Airflow.new(wind: Vector, disk: Disk) -> Airflow {
   Airflow { passing, angle: angle_to_paper(passing, disk.back) }
 }
 
-fn angle_to_paper(passing: Vector, back: Vector) -> F64 {
+pub fn angle_to_paper(passing: Vector, back: Vector) -> F64 {
   passing.dot(back).atan2(passing.flattened(back).length()).to_degrees()
 }
 

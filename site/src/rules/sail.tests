@@ -39,6 +39,48 @@ test "a kite that drifts with the wind feels nothing" {
   expect not Airflow(breeze, disk).is_stalled()
 }
 
+type Speed = Int where -12 <= it <= 12
+type Bow = Int where 0 <= it <= 10
+
+fn vector_of(parts: (Speed, Speed, Speed)) -> Vector {
+  Vector { x: F64(parts.0), y: F64(parts.1), z: F64(parts.2) }
+}
+
+// A disk that's pitched, and then banked about the wind's usual direction.
+fn banked(pitch: Degrees, bank: Degrees, velocity: Vector) -> Disk {
+  disk = pitched_by(F64(pitch), velocity: velocity)
+  (sine, cosine) = (F64(bank).to_radians().sin(), F64(bank).to_radians().cos())
+  Disk {
+    ..disk,
+    nose: Vector { x: disk.nose.y * sine, y: disk.nose.y * cosine, z: disk.nose.z },
+    back: Vector { x: disk.back.y * sine, y: disk.back.y * cosine, z: disk.back.z },
+  }
+}
+
+test "however the kite is turned or moving, its angle and the air's push match a plain model" (
+  wind: (Speed, Speed, Speed),
+  velocity: (Speed, Speed, Speed),
+  pitch: Degrees,
+  bank: Degrees,
+  bow: Bow,
+) {
+  disk = banked(pitch, bank, vector_of(velocity))
+  passing = vector_of(wind) - vector_of(velocity)
+  angle = passing.direction().dot(disk.back).clamp(-1.0, 1.0).asin().to_degrees()
+  airflow = Airflow(vector_of(wind), disk)
+  expect airflow.angle.is_near(angle, 1e-5)
+
+  // The share rises to 1.3 at 28 degrees, and falls to 0.95 at 36. The paper has 12.566 m².
+  size = angle.abs()
+  share = min(1.3 * size / 28.0, max(1.3 - 0.35 * (size - 28.0) / 8.0, 0.95))
+  push = share * 0.6 * 12.566371 * passing.dot(passing) * (1.0 - 0.015 * F64(bow))
+  load = airflow.load_on(disk, F64(bow) / 10.0)
+  expect load.force.dot(disk.back).is_near(push.copysign(angle), 0.01)
+
+  // The air never draws the kite into itself.
+  expect load.force.dot(passing) >= 0.0
+}
+
 test "lift grows up to the stall, and then drops" {
   // At 14 degrees the paper takes 0.65 of 188.5 N, less a little for tilt and friction.
   expect lift_at(14.0).is_near(116.4, 0.1)

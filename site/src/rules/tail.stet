@@ -42,6 +42,11 @@ pub fn Tail.trim_to(edit self, count: Ribbons, disk: Disk) {
 
 // Moves on by one tick, and returns the tail's pull on the disk.
 pub fn Tail.advance(edit self, disk: Disk, airspeed: F64, air: Air) -> Vector {
+  claim match (old @ribbons).first() {
+    some(end) => identical(result, one_ribbon.pull(disk.bead_at(tail_root), end).force)
+    none => result == Vector {}
+  }
+
   if @ribbons.is_empty() { return Vector {} }
   @flutter_phase += tau * tick * flutter_speed * airspeed / (F64(@ribbons.size) * one_ribbon.length)
   crosswind = disk.right() * airspeed
