@@ -1,4 +1,12 @@
-import test_tabs { BrowserTab, css, open_tab, wait }
+import test_tabs { BrowserTab, css, open_blank_tab, open_tab, wait }
+import ./paint/camera { Camera, Frame, Lens }
+import ./rules/flight { Setup }
+import ./rules/hand { Reach }
+import ./rules/outing { Outing }
+import ./rules/trim { Trim }
+
+// In its first five seconds this kite gets the air on its back, slackens each cord, and stalls.
+pub const wild = Setup { trim: Trim { knot: -20, bow: 50, tail: 0 }, wind: :fresh }
 
 // Ten frames a second is the fewest at which the flight keeps up with the clock.
 pub fn open_field() -> BrowserTab {
@@ -27,3 +35,40 @@ pub fn figure_in(tab: BrowserTab, selector: Str) -> Int {
 }
 
 pub fn mood_in(tab: BrowserTab) -> Text { text_of(tab, ".mood strong") }
+
+// A paused tab, and the same flight flown beside it, which says just what the tab should show.
+pub data Twin { tab: BrowserTab, setup: Setup, outing: Outing, camera: Camera }
+
+pub fn Twin.new(setup: Setup) -> Twin {
+  tab = open_blank_tab()
+  tab.set_reduced_motion(true)
+  tab.visit("/")
+  tab.resize(1280, 800, pixel_ratio: 2.0)
+  tab.set_frame_rate(10)
+  tab.type("Bridle knot", "{setup.trim.knot}")
+  tab.type("Bow of the spars", "{setup.trim.bow}")
+  tab.type("Tail", "{setup.trim.tail}")
+  tab.type("Line to let out", "{setup.lengths}")
+  tab.click(setup.wind.label)
+  outing = Outing(Setup {})
+  Twin { tab, setup, outing, camera: Camera(outing) }
+}
+
+// Flies both on by some tenths of a second. `reach` is what the tab's keys or pointer should mean.
+pub fn Twin.fly(edit self, frames: Int, reach: Reach = Reach()) {
+  // The gauges need a moment to catch up.
+  @tab.click("Pause")
+  wait(100ms * frames)
+  @tab.click("Pause")
+  wait(200ms)
+
+  for _ in 0..frames {
+    @outing.advance_by(0.1, @setup, reach)
+    @camera.follow(@outing, 0.1)
+  }
+}
+
+pub fn Twin.lens(self) -> Lens {
+  box = @tab.bounding_box(css("#sky"))
+  @camera.lens(Frame { width: box.width, height: box.height })
+}

@@ -22,6 +22,19 @@ pub fn Reading.of(flight: Flight) -> Reading {
   claim result.on_reel + result.in_air == 40
   claim result.in_air == flight.line.in_air.size
   claim result.is_stalled == (not flight.is_down and flight.airflow().is_stalled())
+  claim match result.angle {
+    some(angle) => not flight.is_down and is_nearest(angle, flight.airflow().angle)
+    none => flight.is_down
+  }
+
+  claim is_nearest(result.pull_at_hand, flight.line.pull_at_hand().tension)
+  claim is_nearest(result.pull_at_kite, flight.line.pull_at_kite().tension)
+
+  // Each cord has its own figure, and reads as slack just when it isn't pulling.
+  claim result.legs.map(reading => reading.leg) == [:left, :right, :lower]
+  claim every reading in result.legs {
+    is_rounded_up(reading.newtons, flight.pull_of(reading.leg).tension)
+  }
 
   Reading {
     height: max(rounded(flight.disk.position.y), 0),
@@ -38,11 +51,26 @@ pub fn Reading.of(flight: Flight) -> Reading {
   }
 }
 
+// No flight comes near this, which keeps the claims to values that an Int can hold.
+const largest_figure = 1e9
+
+spec fn is_nearest(figure: Int, value: F64) -> Bool {
+  if value.abs() <= largest_figure { (F64(figure) - value).abs() <= 0.500001 } else { true }
+}
+
+spec fn is_rounded_up(newtons: Int?, tension: F64) -> Bool {
+  figure = newtons else return not (tension > 0.0)
+  tension > largest_figure or (tension > 0.0 and F64(figure) == tension.ceil())
+}
+
 fn rounded(value: F64) -> Int { value.round().to_int_clamped() }
 
 // This rounds up, so that a leg that pulls at all never reads as nothing.
 fn taut_newtons(tension: F64) -> Int? {
+  claim is_rounded_up(result, tension)
+
   if tension > 0.0 { tension.ceil().to_int_clamped() } else { none }
 }
 
 expect taut_newtons(0.0) == none and taut_newtons(0.2) == 1
+expect rounded(-2.6) == -3 and rounded(2.4) == 2
