@@ -1,5 +1,5 @@
-import test_tabs { BrowserTab, css, open_blank_tab, open_tab, wait }
-import ./paint/camera { Camera, Frame, Lens }
+import test_tabs { BrowserTab, TestColor, css, open_blank_tab, open_tab, wait }
+import ./paint/camera { Camera, Frame, Lens, Point }
 import ./rules/flight { Setup }
 import ./rules/hand { Reach }
 import ./rules/outing { Outing }
@@ -68,7 +68,24 @@ pub fn Twin.fly(edit self, frames: Int, reach: Reach = Reach()) {
   }
 }
 
+pub fn Twin.frame(self, canvas: Str) -> Frame {
+  box = @tab.bounding_box(css(canvas))
+  Frame { width: box.width, height: box.height }
+}
+
 pub fn Twin.lens(self) -> Lens {
-  box = @tab.bounding_box(css("#sky"))
-  @camera.lens(Frame { width: box.width, height: box.height })
+  @camera.lens(@frame("#sky"))
+}
+
+pub fn Twin.color_at(self, canvas: Str, point: Point) -> TestColor {
+  @tab.color_at(css(canvas), point.x, point.y)
+}
+
+// Whether a straight, dark cord joins the two points. Other things may cross its way, so this looks
+// in several places.
+pub fn Twin.shows_taut_cord(self, canvas: Str, from: Point, to: Point) -> Bool {
+  [0.2, 0.35, 0.5, 0.65].all(share => {
+    color = @color_at(canvas, from + (to - from) * share)
+    color.r < 90 and color.g < 90 and color.b < 100
+  })
 }

@@ -1,7 +1,8 @@
 // These read the picture back. To know where to look, they fly the same flight without a page.
 import test_tabs { BrowserTab, TestColor, css, wait }
-import ./helpers { open_field, open_steady }
+import ./helpers { Twin, open_field, open_steady, wild }
 import ./paint/camera { Camera, Frame, Lens, Point }
+import ./rules/bridle { Leg }
 import ./rules/flight { Setup }
 import ./rules/hand { Reach }
 import ./rules/outing { Outing }
@@ -49,6 +50,25 @@ test "the kite is drawn where it is, and its line sags" {
   straight = (lens.project(flight.hand.position) + lens.project(flight.line.knot().position)) / 2.0
   expect has_near(tab, lens.project(flight.line.in_air[9].far_end.position), color => is_ink(color))
   expect not has_near(tab, straight, color => is_ink(color))
+}
+
+test "over the field too, a cord is straight and dark just when it pulls" {
+  set_time_limit(2m)
+  var twin = Twin(wild), lone_slack_cords = Set<Leg>()
+  for frames in [10, 4, 7, 6, 9, 7] {
+    twin.fly(frames)
+    (flight, lens) = (twin.outing.flight, twin.lens())
+    knot = lens.project(flight.line.knot().position)
+    slack = Leg.all.filter(leg => flight.pull_of(leg).tension == 0.0)
+    drawn_slack = Leg.all.filter(leg => {
+      not twin.shows_taut_cord("#sky", lens.project(flight.disk.bead_at(leg.anchor).position), knot)
+    })
+
+    expect drawn_slack == slack
+    if slack is [leg] { lone_slack_cords.add(leg) }
+  }
+
+  expect lone_slack_cords.size == 3
 }
 
 test "a tug lights the bottom of the line first, and the top later" {
