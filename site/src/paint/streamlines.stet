@@ -11,14 +11,24 @@ pub fn paint(pen: Pen, flight: Flight, nose: Point, heel: Point) {
   for row in -3..=6 {
     pen.context.line_dash_offset = 23.0 * F64(row) - 110.0 * flight.seconds()
     gap = (F64(row) - 0.5) * pen.frame.height * 0.13
-    follows_paper = gap > 0.0 or not flight.is_stalled()
-    drop = if follows_paper { heel.y - nose.y } else { 0.0 }
+    drop = drop_at(gap, heel.y - nose.y, flight.is_stalled())
     pen.stroke(streamline(pen, nose, heel.x, gap, drop), "rgb(255 255 255 / 0.8)", 1.5)
   }
 
   pen.context.set_line_dash(List<F64>())
   if flight.is_stalled() { eddies(pen, nose, heel, flight.seconds()) }
 }
+
+// In a stall, only the air on the side that it strikes still follows the paper. That's the upper
+// side if the heel is above the nose.
+fn drop_at(gap: F64, paper_drop: F64, is_stalled: Bool) -> F64 {
+  is_windward = (gap > 0.0) == (paper_drop > 0.0)
+  if is_windward or not is_stalled { paper_drop } else { 0.0 }
+}
+
+expect drop_at(each(10.0, -10.0), 50.0, false) == 50.0
+expect drop_at(10.0, 50.0, true) == 50.0 and drop_at(-10.0, 50.0, true) == 0.0
+expect drop_at(10.0, -50.0, true) == 0.0 and drop_at(-10.0, -50.0, true) == -50.0
 
 // A line that starts `gap` below the nose, and is turned down by `drop`, or less if it's far off.
 fn streamline(pen: Pen, nose: Point, heel_x: F64, gap: F64, drop: F64) -> List<Point> {
