@@ -56,10 +56,12 @@ pub fn Twin.new(setup: Setup) -> Twin {
 
 // Flies both on by some tenths of a second. `reach` is what the tab's keys or pointer should mean.
 pub fn Twin.fly(edit self, frames: Int, reach: Reach = Reach()) {
-  // The gauges need a moment to catch up.
-  @tab.click("Pause")
+  // The keyboard leaves the pointer free for a drag, which will already have ended the pause.
+  if @tab.attribute("Pause", "aria-pressed") == "true" { @tab.press_in("Pause", "enter") }
   wait(100ms * frames)
-  @tab.click("Pause")
+  @tab.press_in("Pause", "enter")
+
+  // The gauges need a moment to catch up.
   wait(200ms)
 
   for _ in 0..frames {
@@ -73,9 +75,7 @@ pub fn Twin.frame(self, canvas: Str) -> Frame {
   Frame { width: box.width, height: box.height }
 }
 
-pub fn Twin.lens(self) -> Lens {
-  @camera.lens(@frame("#sky"))
-}
+pub fn Twin.lens(self) -> Lens { @camera.lens(@frame("#sky")) }
 
 pub fn Twin.color_at(self, canvas: Str, point: Point) -> TestColor {
   @tab.color_at(css(canvas), point.x, point.y)

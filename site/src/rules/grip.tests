@@ -48,3 +48,20 @@ test "a key that repeats is still let go by one release" {
   grip.release_key(:left)
   expect grip.reach() == Reach(pull: 1.0)
 }
+
+type Arrow = Int where 0 <= it <= 3
+
+test "the held arrows add up: down pulls, up gives slack, and left and right step that way" (
+  events: List<(Arrow, Bool)>,
+) {
+  names = ["ArrowDown", "ArrowUp", "ArrowLeft", "ArrowRight"]
+  var grip = Grip(), held = [0.0; 4]
+  for (arrow, is_press) in events {
+    key = Key.all.first_where(key => key.event_key == names[arrow]) else panic("it has no key")
+    if is_press { grip.hold_key(key) } else { grip.release_key(key) }
+    held[arrow] = if is_press { 1.0 } else { 0.0 }
+
+    [down, up, left, right] = held
+    expect grip.reach().pull == down - 0.6 * up and grip.reach().step == right - left
+  }
+}

@@ -16,6 +16,9 @@ const arm_damping = 36.0
 pub type Reach { pub readonly pull: F64 = 0.0, pub readonly step: F64 = 0.0 }
 
 pub fn Reach.new(pull: F64 = 0.0, step: F64 = 0.0) -> Reach {
+  claim if -0.6 <= pull <= 1.0 { result.pull == pull }
+  claim if -1.0 <= step <= 1.0 { result.step == step }
+
   Reach { pull: pull.clamp(-0.6, 1.0), step: step.clamp(-1.0, 1.0) }
 }
 
@@ -24,6 +27,28 @@ pub fn moved(hand: Bead, reach: Reach, from_line: Vector) -> Bead {
   aim = resting_place + full_pull * reach.pull + full_step * reach.step
   velocity = ((aim - hand.position) * arm_stiffness + from_line) / arm_damping
   Bead { position: hand.position + velocity * tick, velocity }
+}
+
+// From rest, and with no pull from the line, the hand sets off the way that it's asked to.
+pub proof fn the_hand_obeys(reach: Reach) {
+  require -0.6 <= reach.pull <= 1.0, -1.0 <= reach.step <= 1.0
+
+  spec velocity = moved(Bead { position: resting_place }, reach, Vector {}).velocity
+  claim if reach.step >= 0.01 { velocity.x > 0.0 }
+  claim if reach.step <= -0.01 { velocity.x < 0.0 }
+  claim if reach.pull >= 0.01 { velocity.z < 0.0 }
+  claim if reach.pull <= -0.01 { velocity.z > 0.0 }
+}
+
+test "the hand ends up to the right, to the left, or out toward the kite, as it's asked" {
+  (reach, place) = each(
+    (Reach(step: 3.0), Vector { x: 2.2, y: 1.5 }),
+    (Reach(step: -3.0), Vector { x: -2.2, y: 1.5 }),
+    (Reach(pull: -3.0), Vector { y: 1.77, z: 1.38 }),
+  )
+  var hand = Bead { position: resting_place }
+  for _ in 0..600 { hand = moved(hand, reach, Vector {}) }
+  expect (hand.position - place).length() < 1e-6
 }
 
 test "the hand goes no further than a full pull, and gives way to the line" {

@@ -1,0 +1,67 @@
+import test_tabs { css }
+import ./helpers { Twin, figure_in }
+import ./paint/camera { Point }
+import ./rules/flight { Setup }
+import ./rules/hand { Reach }
+
+with test_tabs
+
+// `toward` is the way of a drag on the screen.
+table Move | key: Str | toward: Point             | reach: Reach {
+  pull     | "down"   | Point { x: 0.0, y: 1.0 }  | Reach(pull: 1.0)
+  slack    | "up"     | Point { x: 0.0, y: -1.0 } | Reach(pull: -0.6)
+  left     | "left"   | Point { x: -1.0, y: 0.0 } | Reach(step: -1.0)
+  right    | "right"  | Point { x: 1.0, y: 0.0 }  | Reach(step: 1.0)
+}
+
+// The kite is downwind, which is to the right in the picture.
+table is_rightward(move: Move) -> Bool {
+  :slack or :right => true
+  :pull or :left   => false
+}
+
+fn hand_across(twin: Twin) -> F64 { twin.lens().project(twin.outing.flight.hand.position).x }
+
+// The tab shows the twin's pull, and the flyer's bare forearm ends where the twin's hand is.
+fn is_in_step(twin: Twin) -> Bool {
+  flight = twin.outing.flight
+  skin = twin.color_at("#sky", twin.lens().project(flight.hand.position))
+  (skin.r, skin.g, skin.b) == (227, 176, 131)
+    and F64(figure_in(twin.tab, "#at-hand")) == flight.line.pull_at_hand().tension.round()
+}
+
+test "each arrow and each drag moves the flyer its own way, until it's let go" {
+  set_time_limit(3m)
+  var twin = Twin(Setup {})
+  tab = twin.tab
+  is_drag = each(false, true)
+  twin.fly(10)
+  for move in Move.all {
+    start = hand_across(twin)
+    if is_drag {
+      tab.point_at(css("#sky"), 600.0, 300.0)
+      tab.pointer_down()
+      tab.point_at(css("#sky"), 600.0 + 120.0 * move.toward.x, 300.0 + 120.0 * move.toward.y)
+    } else {
+      tab.key_down(move.key)
+    }
+
+    twin.fly(4, reach: move.reach)
+    expect is_in_step(twin)
+    shift = hand_across(twin) - start
+    expect shift.abs() > 20.0 and (shift > 0.0) == is_rightward(move)
+
+    if is_drag { tab.pointer_up() } else { tab.key_up(move.key) }
+    twin.fly(6)
+    expect is_in_step(twin)
+  }
+}
+
+test "the browser's own shortcuts and the right button leave the line alone" {
+  var twin = Twin(Setup {})
+  for keys in ["ctrl+down", "alt+up", "meta+space"] { twin.tab.press(keys) }
+  twin.tab.right_click(css("#sky"))
+  expect twin.tab.attribute("Pause", "aria-pressed") == "true"
+  twin.fly(3)
+  expect is_in_step(twin)
+}
