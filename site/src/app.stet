@@ -4,6 +4,9 @@ import ./gauges { Gauges }
 import ./panel { Panel }
 import ./stage { Stage }
 
+// Nothing is saved.
+claim never uses Storage
+
 view Page() {
   <main
     class="light"

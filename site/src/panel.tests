@@ -79,8 +79,12 @@ test "in still air the kite comes down, and it goes up again with the trim and l
 
 test "a slider keeps the arrow keys, and a button keeps Space" {
   tab = open_field()
+  tab.click("Pause")
   tab.press_in("Tail", "right")
   expect tab.value("Tail") == "6"
   tab.press_in("Dancer", "space")
   expect pressed(tab) == ["Dancer", "Steady"]
+
+  // Had either key reached the line too, it would have ended the pause.
+  expect tab.attribute("Pause", "aria-pressed") == "true"
 }

@@ -80,3 +80,15 @@ test "a puff swells and passes, and asking again doesn't prolong it" {
 
   expect crosswinds[375].is_near(2.0, 0.3) and crosswinds[750..].all(speed => speed.abs() < 0.3)
 }
+
+test "puffs come no more often than every seven seconds" {
+  var air = Air(:steady), starts = List<F64>()
+  for _ in 0..4500 {
+    was_puffing = air.puff_share() > 0.0
+    air.start_puff()
+    air.advance(:steady)
+    if air.puff_share() > 0.0 and not was_puffing { starts.push(air.seconds.round()) }
+  }
+
+  expect starts == [0.0, 7.0, 14.0]
+}

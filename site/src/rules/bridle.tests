@@ -24,3 +24,10 @@ test "the knot slides toward the tail at 40 cm a second, and stops at its mark" 
   for _ in 0..300 { bridle.slide_toward(20) }
   expect bridle.slide.is_near(0.2, 1e-9) and bridle.taut_knot().y < middle_mark.y - 0.3
 }
+
+test "what the lower leg gives up as the knot slides, each upper leg gains" (knot: Knot) {
+  slide = F64(knot) / 100.0
+  expect Bridle(knot).cord(:left).length.is_near(2.1601 + slide, 1e-4)
+  expect Bridle(knot).cord(:right).length.is_near(2.1601 + slide, 1e-4)
+  expect Bridle(knot).cord(:lower).length.is_near(2.8946 - slide, 1e-4)
+}

@@ -68,3 +68,15 @@ test "the rascal dances, and stays up for a minute" {
   seen = moods_after(Setup { trim: Preset.rascal.trim })
   expect seen.has(:swooping) and not seen.has(:down)
 }
+
+test "letting out all the line calms a dancer to a third of its swing" {
+  var flown = Outing(Setup {})
+  _ = moods(edit flown, 40, Setup { trim: Preset.dancer.trim })
+  expect spread(flown.history.map(sample => sample.position.x)) > 15.0
+  _ = moods(edit flown, 60, Setup { trim: Preset.dancer.trim, lengths: 40 })
+  expect spread(flown.history.map(sample => sample.position.x)) < 5.0
+}
+
+test "a deep bow and no tail together crash it" {
+  expect moods_after(Setup { trim: Trim { bow: 50, tail: 0 } }).last() == :down
+}

@@ -43,6 +43,13 @@ pub fn Outing.advance_by(edit self, seconds: F64, setup: Setup, reach: Reach) {
 }
 
 fn Outing.remember(edit self) {
+  // The path and the chart are drawn from this sample.
+  claim @history.last() is some(newest)
+    and identical(newest.position, @flight.disk.position)
+    and identical(newest.pull_at_hand, @flight.line.pull_at_hand().tension)
+    and identical(newest.pull_at_kite, @flight.line.pull_at_kite().tension)
+    and newest.is_stalled == @flight.is_stalled()
+
   if @history.size == most_samples { _ = @history.remove(0) }
   @history.push(Sample {
     position: @flight.disk.position,

@@ -88,3 +88,11 @@ test "a tail hangs by its weight in still air, and streams out in a wind" {
   expect settled_pull(10, :steady).z.is_near(10.0 * 0.018 * 5.17 * 5.17, 0.1)
   expect settled_pull(0, :steady) == Vector {}
 }
+
+test "ribbons that are slack neither pull nor push each other" {
+  // New ribbons are tied on at half their length.
+  disk = Disk.pitched(Vector { y: 30.0 }, 0.0)
+  var tail = Tail(each(1, 2, 16), disk)
+  expect tail.advance(disk, 0.0, Air(:still)) == Vector {}
+  expect tail.ribbons.all(end => end.velocity == Vector { y: -9.8 * tick })
+}
