@@ -83,3 +83,25 @@ test "a pull on the nose turns the disk, which keeps its shape" {
   point = Vector { x: 1.0, y: 2.0, z: 3.0 }
   expect (disk.point_at(disk.arm_to(point)) - point).length() < 1e-12
 }
+
+test "a point on a spinning disk moves with it" {
+  // The nose is 2 m upwind of the middle, and 3 radians a second raise it at 6 m a second.
+  disk = Disk {
+    ..Disk.pitched(Vector { y: 9.0 }, 0.0),
+    velocity: Vector { x: 1.0 },
+    spin: Vector { x: 3.0 },
+  }
+
+  expect disk.bead_at(Vector { y: 2.0 })
+    == Bead { position: Vector { y: 9.0, z: -2.0 }, velocity: Vector { x: 1.0, y: 6.0 } }
+}
+
+test "a lift at the nose raises the disk by its mass, and turns it by its inertia" {
+  var disk = Disk.pitched(Vector {}, 0.0), load = Load {}
+  load.add(Vector { y: 30.0 }, Vector { z: -2.0 })
+  disk.advance(load)
+
+  // Its weight of 19.4 N hangs 0.495 m behind the middle, which raises the nose too.
+  expect (disk.velocity / tick - Vector { y: (30.0 - 19.4) / 7.35 }).length() < 1e-9
+  expect (disk.spin / tick - Vector { x: (60.0 + 19.4 * 0.495) / 7.2 }).length() < 1e-9
+}

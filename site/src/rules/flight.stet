@@ -87,10 +87,10 @@ pub fn Flight.advance(edit self, setup: Setup, reach: Reach) {
   claim last Tail.advance returned from_tail
     and identical(@disk, kite_after_tick(old self, @air, @bridle, setup.trim, from_tail))
 
-  // The line's end gets the opposite of what those cords give the kite.
+  // The line moves once, and its end gets the opposite of what those cords give the kite.
   claim Line.advance.calls.size == 1
-  claim every Line.advance(_, _, on_knot, _) returned _ {
-    identical(on_knot, force_on_knot(old self, @bridle))
+  claim every Line.advance(_, holder, on_knot, air) returned _ {
+    identical(on_knot, force_on_knot(old self, @bridle)) and identical(holder, @hand) and identical(air, @air)
   }
 
   @follow(setup)
