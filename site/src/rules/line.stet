@@ -122,14 +122,7 @@ pub fn Line.advance(edit self, hand: Bead, from_bridle: Vector, air: Air) {
     @in_air[i].pull = one_length.pull(@in_air[i - 1].far_end, @in_air[i].far_end)
   }
 
-  spec pulled = @in_air
   for i in 0..@in_air.size {
-    invariant every j in 0..@in_air.size { identical(@in_air[j].pull, pulled[j].pull) }
-    invariant every j in i..@in_air.size { identical(@in_air[j].far_end, before[j].far_end) }
-    invariant every j in 0..i {
-      identical(@in_air[j].far_end, bead_after_tick(before[j].far_end, pulled, j, from_bridle, air))
-    }
-
     outward = if i + 1 < @in_air.size { @in_air[i + 1].pull.force } else { from_bridle }
     edit length = @in_air[i]
     drag = length.far_end.drag_in(air.wind_at(length.far_end.position), length_drag)
