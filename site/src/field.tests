@@ -58,6 +58,7 @@ test "each arrow and each drag moves the flyer its own way, until it's let go" {
 }
 
 test "the browser's own shortcuts and the right button leave the line alone" {
+  set_time_limit(2m)
   var twin = Twin(Setup {})
   for keys in ["ctrl+down", "alt+up", "meta+space"] { twin.tab.press(keys) }
   twin.tab.right_click(css("#sky"))

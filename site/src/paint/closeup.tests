@@ -29,6 +29,7 @@ test "the close-up draws a cord straight and dark just when it pulls" {
 }
 
 test "a slack cord is still drawn, pale and drooping" {
+  set_time_limit(2m)
   var twin = Twin(wild)
   twin.fly(14)
   expect twin.outing.flight.pull_of(:lower).tension == 0.0

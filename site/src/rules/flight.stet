@@ -90,7 +90,9 @@ pub fn Flight.advance(edit self, setup: Setup, reach: Reach) {
   // The line moves once, and its end gets the opposite of what those cords give the kite.
   claim Line.advance.calls.size == 1
   claim every Line.advance(_, holder, on_knot, air) returned _ {
-    identical(on_knot, force_on_knot(old self, @bridle)) and identical(holder, @hand) and identical(air, @air)
+    identical(on_knot, force_on_knot(old self, @bridle))
+      and identical(holder, @hand)
+      and identical(air, @air)
   }
 
   @follow(setup)
@@ -112,38 +114,6 @@ pub fn Flight.advance(edit self, setup: Setup, reach: Reach) {
   @disk.advance(load)
   @is_down = @is_down or lowest_height(@disk) <= 0.0
   @ticks += 1
-}
-
-// What one leg gives the kite, which is nothing unless it's taut.
-spec fn force_if_taut(before: Flight, bridle: Bridle, leg: Leg) -> Vector {
-  (cord, anchor, knot) = (bridle.cord(leg), before.disk.bead_at(leg.anchor), before.line.knot())
-  if is_taut(cord, anchor, knot) { cord.pull(anchor, knot).force } else { Vector {} }
-}
-
-spec fn force_on_knot(before: Flight, bridle: Bridle) -> Vector {
-  Vector {}
-    - force_if_taut(before, bridle, :left)
-    - force_if_taut(before, bridle, :right)
-    - force_if_taut(before, bridle, :lower)
-}
-
-// `air` and `bridle` are as the tick leaves them, since they change before anything moves.
-spec fn kite_after_tick(
-  before: Flight,
-  air: Air,
-  bridle: Bridle,
-  trim: Trim,
-  from_tail: Vector,
-) -> Disk {
-  var kite = before.disk
-  airflow = Airflow(air.wind_at(kite.position), kite)
-  var load = if before.is_down { grass_load(kite) } else { airflow.load_on(kite, trim.bow_share()) }
-  load.add(force_if_taut(before, bridle, :left), kite.arm_to(Leg.left.anchor))
-  load.add(force_if_taut(before, bridle, :right), kite.arm_to(Leg.right.anchor))
-  load.add(force_if_taut(before, bridle, :lower), kite.arm_to(Leg.lower.anchor))
-  load.add(from_tail, kite.arm_to(tail_root))
-  kite.advance(load)
-  kite
 }
 
 fn Flight.follow(edit self, setup: Setup) {
@@ -176,4 +146,36 @@ fn grass_load(disk: Disk) -> Load {
   }
 
   load
+}
+
+// What one leg gives the kite, which is nothing unless it's taut.
+spec fn force_if_taut(before: Flight, bridle: Bridle, leg: Leg) -> Vector {
+  (cord, anchor, knot) = (bridle.cord(leg), before.disk.bead_at(leg.anchor), before.line.knot())
+  if is_taut(cord, anchor, knot) { cord.pull(anchor, knot).force } else { Vector {} }
+}
+
+spec fn force_on_knot(before: Flight, bridle: Bridle) -> Vector {
+  Vector {}
+    - force_if_taut(before, bridle, :left)
+    - force_if_taut(before, bridle, :right)
+    - force_if_taut(before, bridle, :lower)
+}
+
+// `air` and `bridle` are as the tick leaves them, since they change before anything moves.
+spec fn kite_after_tick(
+  before: Flight,
+  air: Air,
+  bridle: Bridle,
+  trim: Trim,
+  from_tail: Vector,
+) -> Disk {
+  var kite = before.disk
+  airflow = Airflow(air.wind_at(kite.position), kite)
+  var load = if before.is_down { grass_load(kite) } else { airflow.load_on(kite, trim.bow_share()) }
+  load.add(force_if_taut(before, bridle, :left), kite.arm_to(Leg.left.anchor))
+  load.add(force_if_taut(before, bridle, :right), kite.arm_to(Leg.right.anchor))
+  load.add(force_if_taut(before, bridle, :lower), kite.arm_to(Leg.lower.anchor))
+  load.add(from_tail, kite.arm_to(tail_root))
+  kite.advance(load)
+  kite
 }
