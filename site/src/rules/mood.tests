@@ -80,3 +80,15 @@ test "letting out all the line calms a dancer to a third of its swing" {
 test "a deep bow and no tail together crash it" {
   expect moods_after(Setup { trim: Trim { bow: 50, tail: 0 } }).last() == :down
 }
+
+test "a climber on the shortest line stays up when all of it is let out" {
+  var flown = Outing(Setup { lengths: 10 })
+  _ = moods(edit flown, 20, Setup { lengths: 10 })
+  expect moods(edit flown, 90, Setup { lengths: 40 }).last() == :steady
+}
+
+test "the kite as it comes stays up when it's reeled all the way in, half a minute later" {
+  var flown = Outing(Setup {})
+  _ = moods(edit flown, 33, Setup {})
+  expect not moods(edit flown, 60, Setup { lengths: 10 }).has(:down)
+}
