@@ -83,6 +83,9 @@ pub fn Flight.advance(edit self, setup: Setup, reach: Reach) {
   claim (@line.in_air.size - setup.lengths).abs() <= (old @line.in_air.size - setup.lengths).abs()
   claim @is_down == (old @is_down or lowest_height(@disk) <= 0.0)
 
+  // A stalled kite is never given more line, which would drop it.
+  claim if old @is_stalled() { @line.notches_in_air() <= old @line.notches_in_air() }
+
   // The kite is moved by the air, the cords that are taut and its tail, and by nothing else.
   claim last Tail.advance returned from_tail
     and identical(@disk, kite_after_tick(old self, @air, @bridle, setup.trim, from_tail))

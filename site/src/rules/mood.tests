@@ -1,5 +1,7 @@
+import ./air { Wind }
 import ./flight { Setup }
 import ./hand { Reach }
+import ./line { Lengths }
 import ./trim { Preset, Trim }
 
 // Flies on for some seconds, and returns the mood at the end of each.
@@ -74,7 +76,7 @@ test "letting out all the line calms a dancer to a third of its swing" {
   _ = moods(edit flown, 40, Setup { trim: Preset.dancer.trim })
   expect spread(flown.history.map(sample => sample.position.x)) > 15.0
   _ = moods(edit flown, 60, Setup { trim: Preset.dancer.trim, lengths: 40 })
-  expect spread(flown.history.map(sample => sample.position.x)) < 5.0
+  expect spread(flown.history.map(sample => sample.position.x)) < 5.0 and not flown.flight.is_down
 }
 
 test "a deep bow and no tail together crash it" {
@@ -91,4 +93,20 @@ test "the kite as it comes stays up when it's reeled all the way in, half a minu
   var flown = Outing(Setup {})
   _ = moods(edit flown, 33, Setup {})
   expect not moods(edit flown, 60, Setup { lengths: 10 }).has(:down)
+}
+
+type Breeze = Wind where it != :still
+type Seconds = Int where 0 <= it <= 40
+
+test "in any breeze, a climber can be reeled from any length to any other, and stays up" (
+  wind: Breeze,
+  from: Lengths,
+  to: Lengths,
+  start: Seconds,
+) {
+  set_time_limit(2m)
+  var flown = Outing(Setup { wind, lengths: from })
+  _ = moods(edit flown, start, Setup { wind, lengths: from })
+  _ = moods(edit flown, 75, Setup { wind, lengths: to })
+  expect not flown.flight.is_down and flown.flight.line.in_air.size == to
 }
