@@ -25,13 +25,14 @@ test "each slider says where it is, and a preset is marked only while the trim m
 }
 
 test "the reel takes time, and its two counts make forty on the way out and in" {
+  set_time_limit(2m)
   tab = open_field()
   expect text_of(tab, "#lengths") == "20 in the air + 20 on the reel = 40"
   var counts = Set<Int>()
-  for wanted in [26, 15] {
+  for (wanted, pause) in [(26, 400ms), (15, 900ms)] {
     tab.type("Line to let out", "{wanted}")
     for _ in 0..20 {
-      wait(400ms)
+      wait(pause)
       in_air = figure_in(tab, "#lengths")
       counts.add(in_air)
       expect text_of(tab, "#lengths") == "{in_air} in the air + {40 - in_air} on the reel = 40"

@@ -20,6 +20,9 @@ const launch_pitch = 0.65
 const grass_stiffness = 500.0
 const grass_damping = 12.0
 
+// From this many degrees to the air, the flyer takes the kite to be on the brink of a stall.
+const brink_angle = 22.0
+
 // Everything that the flyer chooses, apart from where the hand is.
 pub data Setup { trim: Trim = Trim {}, wind: Wind = :steady, lengths: Lengths = 20 }
 
@@ -122,15 +125,25 @@ pub fn Flight.advance(edit self, setup: Setup, reach: Reach) {
 fn Flight.follow(edit self, setup: Setup) {
   claim identical(@disk, old @disk) and identical(@line.knot(), old @line.knot())
   claim @trim == setup.trim and @is_down == old @is_down
+  claim if old @is_stalled() { @line.notches_in_air() <= old @line.notches_in_air() }
+
+  if not @holds_reel(setup) { @line.turn_reel(setup.lengths, @hand) }
 
   // Left alone, a dance takes half a minute to grow. A puff shows at once how a new trim behaves.
   if setup.trim != @trim { @air.start_puff() }
   @trim = setup.trim
 
   @air.advance(setup.wind)
-  @line.turn_reel(setup.lengths, @hand)
   @bridle.slide_toward(@trim.knot)
   @tail.trim_to(@trim.tail, @disk)
+}
+
+// Letting line out steepens a kite's angle to the air, so that waits while it's on the brink of a
+// stall. In a breeze it's wound in at a third of the speed, or it would be towed overhead and fall.
+fn Flight.holds_reel(self, setup: Setup) -> Bool {
+  if @is_down { return false }
+  if @line.in_air.size > setup.lengths { return setup.wind != :still and @ticks % 3 != 0 }
+  @airflow().angle.abs() > brink_angle
 }
 
 // The height of the lowest point of the rim.

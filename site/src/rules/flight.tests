@@ -113,6 +113,15 @@ test "in still air the kite comes down and lies flat, but reeling in holds it up
   expect idle.is_down and idle.disk.position.y.abs() < 0.1 and idle.disk.back.y.abs() > 0.99
 }
 
+test "ten lengths come in over five seconds in still air, and over fifteen in a breeze" {
+  (wind, seconds) = each((air.Wind.still, 5.0), (air.Wind.light, 15.0))
+  var flight = Flight(Setup { wind, lengths: 40 })
+  fly(edit flight, seconds - 0.1, Setup { wind, lengths: 30 })
+  expect flight.line.in_air.size == 31
+  fly(edit flight, 0.1, Setup { wind, lengths: 30 })
+  expect flight.line.in_air.size == 30
+}
+
 test "a kite is down as soon as its rim touches the grass, and no wind or tug lifts it again" {
   still = Setup { wind: :still }
   var flight = Flight(still)

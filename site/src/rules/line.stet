@@ -17,8 +17,7 @@ const one_length = Cord { length: 1.0, stiffness: 650.0, damping: 2.7 }
 const length_mass = 0.133
 const length_drag = 0.021
 
-// The reel turns by a notch in each tick, which is two lengths a second. Any faster, and reeling in
-// would tow the kite over the flyer's head.
+// At its fastest the reel turns by a notch in each tick, which is two lengths a second.
 const notches_per_length = 150
 
 // The reel gives line only while it's pulled this hard, so that loose line doesn't pile up.
@@ -103,7 +102,7 @@ fn Line.first_cord(self) -> Cord {
 
 // Moves on by one tick, held by `hand` at one end and pulled by the bridle at the other.
 pub fn Line.advance(edit self, hand: Bead, from_bridle: Vector, air: Air) {
-  claim @on_reel == old @on_reel
+  claim @on_reel == old @on_reel and @notches_in_air() == old @notches_in_air()
 
   // A length's pull comes only from where its own two ends were, so only the first feels the hand.
   spec before = old @in_air

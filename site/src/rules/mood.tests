@@ -63,7 +63,10 @@ test "with the knot at the nose it has less lift, and first sinks to a lower pla
 }
 
 test "it can be reeled all the way in without a crash, and is livelier there, as the advice says" {
-  expect moods_after(Setup { lengths: 10 })[30..].all(mood => mood is :swaying | :swooping)
+  var flown = Outing(Setup {})
+  _ = moods(edit flown, 20, Setup {})
+  expect moods(edit flown, 70, Setup { lengths: 10 })[40..]
+    .all(mood => mood is :swaying | :swooping)
 }
 
 test "the rascal dances, and stays up for a minute" {
@@ -75,7 +78,7 @@ test "letting out all the line calms a dancer to a third of its swing" {
   var flown = Outing(Setup {})
   _ = moods(edit flown, 40, Setup { trim: Preset.dancer.trim })
   expect spread(flown.history.map(sample => sample.position.x)) > 15.0
-  _ = moods(edit flown, 60, Setup { trim: Preset.dancer.trim, lengths: 40 })
+  _ = moods(edit flown, 90, Setup { trim: Preset.dancer.trim, lengths: 40 })
   expect spread(flown.history.map(sample => sample.position.x)) < 5.0 and not flown.flight.is_down
 }
 
@@ -104,7 +107,7 @@ test "in any breeze, a climber can be reeled from any length to any other, and s
   to: Lengths,
   start: Seconds,
 ) {
-  set_time_limit(2m)
+  set_time_limit(5m)
   var flown = Outing(Setup { wind, lengths: from })
   _ = moods(edit flown, start, Setup { wind, lengths: from })
   _ = moods(edit flown, 75, Setup { wind, lengths: to })
