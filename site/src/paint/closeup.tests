@@ -74,3 +74,15 @@ test "eddies come with a stall, and go when it ends" {
     expect shows_eddies(twin) == is_stalled
   }
 }
+
+test "a kite with the air on its back isn't cut off by the top of the close-up" {
+  set_time_limit(2m)
+  var twin = Twin(wild)
+  twin.fly(27)
+  expect twin.outing.flight.airflow().angle < -20.0
+
+  // The sky and its streamlines are both bluer than the paper's border and its outline.
+  for x in 1..twin.frame("#bridle").width.to_int_clamped() - 1 by 2 {
+    expect twin.color_at("#bridle", Point { x: F64(x), y: 1.0 }).b > 150
+  }
+}
