@@ -3,7 +3,8 @@
 import browser
 import ../rules/bridle { Leg, middle_mark }
 import ../rules/disk
-import ../rules/flight { Flight }
+import ../rules/flight { Flight, Setup }
+import ../rules/hand { Reach }
 import ../rules/tail { tail_root }
 import ../rules/vector { Vector }
 import ./camera { Frame, Point }
@@ -23,6 +24,10 @@ fn Profile.new(frame: Frame, degrees: F64) -> Profile {
   Profile { pivot, scale, tilt: degrees.to_radians() }
 }
 
+fn Profile.of(frame: Frame, flight: Flight) -> Profile {
+  Profile(frame, if flight.is_down { 0.0 } else { flight.airflow().angle })
+}
+
 // The view is from a little below, so that the paper shows and the upper cords are apart.
 fn Profile.project(self, point: Vector) -> Point {
   aft = middle_mark.y - point.y + 0.22 * point.x
@@ -32,7 +37,7 @@ fn Profile.project(self, point: Vector) -> Point {
 }
 
 pub fn paint(pen: Pen, flight: Flight) {
-  profile = Profile(pen.frame, if flight.is_down { 0.0 } else { flight.airflow().angle })
+  profile = Profile.of(pen.frame, flight)
   pen.wash(0.0, pen.frame.height, ["#9cc4d2", "#d5e2d4"])
   if not flight.is_down {
     streamlines.paint(
@@ -81,4 +86,41 @@ test "the nose is upstream, and rises with the angle to the air" {
   // The spine is 4 m long, at 40 pixels to a meter.
   expect spine.x.is_near(138.6, 0.1) and spine.y.is_near(80.0, 0.1)
   expect profile.project(middle_mark) == Point { x: 94.0, y: 128.0 }
+}
+
+type Tenths = Int where -10 <= it <= 10
+
+// Whether a dot of this radius is wholly in the frame.
+fn is_inside(frame: Frame, point: Point, radius: F64) -> Bool {
+  radius <= point.x <= frame.width - radius and radius <= point.y <= frame.height - radius
+}
+
+test "however the kite is handled, all of its paper and its knot are in the picture" (
+  first: Setup,
+  moves: List<(Setup, Tenths, Tenths)>,
+) {
+  var flight = Flight(first)
+  for (setup, pull, step) in moves {
+    for _ in 0..200 {
+      flight.advance(setup, Reach(pull: F64(pull) / 10.0, step: F64(step) / 10.0))
+    }
+
+    for frame in [Frame { width: 280.0, height: 216.0 }, Frame { width: 810.0, height: 160.0 }] {
+      profile = Profile.of(frame, flight)
+      expect is_inside(frame, place_in(profile, flight, flight.line.knot().position), 8.0)
+      for degrees in 0..360 by 5 {
+        (sine, cosine) = (F64(degrees).to_radians().sin(), F64(degrees).to_radians().cos())
+        rim = Vector {
+          x: 2.0 * sine,
+          y: 2.0 * cosine,
+          z: F64(setup.trim.bow) / 100.0 * sine * sine,
+        }
+
+        expect is_inside(frame, profile.project(rim), 1.0)
+      }
+
+      // The kite is never shrunk to less than two thirds of its usual size.
+      expect profile.scale > frame.height / 7.5
+    }
+  }
 }

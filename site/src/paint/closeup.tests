@@ -3,9 +3,7 @@ import ../helpers { Twin, wild }
 
 with test_tabs
 
-fn profile_of(twin: Twin) -> Profile {
-  Profile(twin.frame("#bridle"), twin.outing.flight.airflow().angle)
-}
+fn profile_of(twin: Twin) -> Profile { Profile.of(twin.frame("#bridle"), twin.outing.flight) }
 
 fn knot_in(twin: Twin) -> Point {
   flight = twin.outing.flight
