@@ -12,10 +12,13 @@ import ./kite
 import ./pen { Pen, gold, ink }
 import ./streamlines
 
-// The picture is this many meters tall.
+// The picture is usually this many meters tall.
 const meters_shown = 5.0
 
-// The kite swings about the bridle's middle mark, which stays at `pivot`. `tilt` is in radians.
+// The pixels that are kept clear at each edge, which is room for the knot's dot.
+const margin = 9.0
+
+// The kite swings about the bridle's middle mark, which is drawn at `pivot`. `tilt` is in radians.
 data Profile { pivot: Point, scale: F64, tilt: F64 }
 
 fn Profile.new(frame: Frame, degrees: F64) -> Profile {
@@ -24,8 +27,29 @@ fn Profile.new(frame: Frame, degrees: F64) -> Profile {
   Profile { pivot, scale, tilt: degrees.to_radians() }
 }
 
+// The usual view, which backs away and slides just enough to hold the paper and the knot.
 fn Profile.of(frame: Frame, flight: Flight) -> Profile {
-  Profile(frame, if flight.is_down { 0.0 } else { flight.airflow().angle })
+  usual = Profile(frame, if flight.is_down { 0.0 } else { flight.airflow().angle })
+  points = kite.bowed_rim(F64(flight.trim.bow) / 100.0).map(point => usual.project(point))
+
+  // These are the corners of a box round the kite, measured from the pivot.
+  var least = place_in(usual, flight, flight.line.knot().position) - usual.pivot
+  var most = least
+  for point in points {
+    offset = point - usual.pivot
+    least = Point { x: min(least.x, offset.x), y: min(least.y, offset.y) }
+    most = Point { x: max(most.x, offset.x), y: max(most.y, offset.y) }
+  }
+
+  corner = Point { x: frame.width - margin, y: frame.height - margin }
+  size = most - least
+  zoom = min(1.0, min((corner.x - margin) / size.x, (corner.y - margin) / size.y))
+  pivot = Point {
+    x: max(margin - least.x * zoom, min(usual.pivot.x, corner.x - most.x * zoom)),
+    y: max(margin - least.y * zoom, min(usual.pivot.y, corner.y - most.y * zoom)),
+  }
+
+  Profile { ..usual, pivot, scale: usual.scale * zoom }
 }
 
 // The view is from a little below, so that the paper shows and the upper cords are apart.

@@ -79,8 +79,9 @@ test "a kite with the air on its back isn't cut off by the top of the close-up" 
   twin.fly(27)
   expect twin.outing.flight.airflow().angle < -20.0
 
-  // The sky and its streamlines are both bluer than the paper's border and its outline.
+  // The paper's border is red. The line may leave the picture, but it's bluish, as the sky is.
   for x in 1..twin.frame("#bridle").width.to_int_clamped() - 1 by 2 {
-    expect twin.color_at("#bridle", Point { x: F64(x), y: 1.0 }).b > 150
+    color = twin.color_at("#bridle", Point { x: F64(x), y: 1.0 })
+    expect color.r < color.b + 20
   }
 }

@@ -53,13 +53,15 @@ fn bowed(point: Vector, bow: F64) -> Vector {
   point * radius + Vector { z: bow * point.x * point.x }
 }
 
+pub fn bowed_rim(bow: F64) -> List<Vector> { rim.map(point => bowed(point, bow)) }
+
 // `scale` is the pixels to a meter.
 pub fn paint(pen: Pen, bow: F64, scale: F64, shows_back: Bool, project: fn(Vector) -> Point) {
   for patch in patches {
     pen.fill(patch.outline.map(point => project(bowed(point, bow))), patch.color)
   }
 
-  outline = rim.map(point => project(bowed(point, bow)))
+  outline = bowed_rim(bow).map(point => project(point))
   if shows_back { pen.fill(outline, "rgb(251 241 220 / 0.55)") }
 
   spar_color = if shows_back { bamboo } else { "rgb(90 55 20 / 0.3)" }
