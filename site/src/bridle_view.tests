@@ -54,3 +54,21 @@ test "the close-up tilts the kite by the angle that the gauge gives" {
   color = tab.color_at(css("#bridle"), x, y)
   expect tilt > 0.6 and color.r > 170 and color.g < 100
 }
+
+test "a second finger that touches the close-up doesn't drop the knot" {
+  tab = open_field()
+  tab.finger_down(css("#bridle"), 90.0, 120.0)
+  tab.finger_down(css("#bridle"), 200.0, 50.0, finger: 2)
+  tab.finger_up(finger: 2)
+  tab.finger_move(css("#bridle"), 110.0, 120.0)
+  expect tab.value("Bridle knot") == "10"
+}
+
+test "scrolling a phone's page from the close-up leaves the knot where it was" {
+  tab = open_field()
+  tab.resize(390, 800)
+  tab.finger_down(css("#bridle"), 90.0, 60.0)
+  tab.finger_move(css("#bridle"), 110.0, 0.0)
+  tab.finger_up()
+  expect tab.value("Bridle knot") == "0"
+}
