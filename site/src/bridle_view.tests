@@ -72,3 +72,22 @@ test "scrolling a phone's page from the close-up leaves the knot where it was" {
   tab.finger_up()
   expect tab.value("Bridle knot") == "0"
 }
+
+test "only the first finger slides the knot, and only if its drag is finished" {
+  set_time_limit(3m)
+  tab = open_field()
+  tab.type("Bridle knot", "-5")
+  tab.finger_down(css("#bridle"), 90.0, 120.0)
+  tab.finger_move(css("#bridle"), 110.0, 120.0)
+  stray = each("rests", "slides", "lifts")
+  tab.finger_down(css("#bridle"), 200.0, 50.0, finger: 2)
+  if stray == "slides" { tab.finger_move(css("#bridle"), 160.0, 50.0, finger: 2) }
+  if stray == "lifts" { tab.finger_up(finger: 2) }
+  expect tab.value("Bridle knot") == "5"
+
+  tab.finger_move(css("#bridle"), 120.0, 120.0)
+  expect tab.value("Bridle knot") == "10"
+  is_finished = each(true, false)
+  if is_finished { tab.finger_up() } else { tab.cancel_touch() }
+  expect tab.value("Bridle knot") == if is_finished { "10" } else { "-5" }
+}
