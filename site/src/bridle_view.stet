@@ -13,7 +13,7 @@ pub view BridleView() {
   var hold: Hold? = none
 
   fn grab(event: PointerEvent) {
-    if event.button == 0 {
+    if event.button == 0 and @hold is none {
       @hold = Hold { pointer: event.id, x: event.x, knot: field.setup.trim.knot }
     }
   }
@@ -25,6 +25,16 @@ pub view BridleView() {
     }
   }
 
+  fn let_go(event: PointerEvent) {
+    if @hold?.pointer == event.id { @hold = none }
+  }
+
+  // The browser cancels a touch that turns out to be a scroll, and that mustn't trim the kite.
+  fn put_back(event: PointerEvent) {
+    if @hold is some(hold) and hold.pointer == event.id { field.set_knot(hold.knot) }
+    let_go(event)
+  }
+
   <figure class="closeup">
     <canvas
       id="bridle"
@@ -33,8 +43,8 @@ pub view BridleView() {
       on.mount={await keep_painted(element, pen => closeup.paint(pen, field.outing.flight))}
       on.pointerdown={grab(event)}
       on.pointermove={slide(event)}
-      on.pointerup={@hold = none}
-      on.pointercancel={@hold = none}
+      on.pointerup={let_go(event)}
+      on.pointercancel={put_back(event)}
     ></canvas>
     <figcaption>"Drag the gold knot"</figcaption>
     <dl class="legs">
