@@ -63,6 +63,13 @@ test "Space still tugs after a button has been clicked, and doesn't press that a
   expect hardest_pull(tab) > 140 and tab.attribute("Hum", "aria-pressed") == "true"
 }
 
+test "Space doesn't press a button again after a finger has tapped it" {
+  tab = open_field()
+  tab.tap("Slow")
+  tab.press("space")
+  expect tab.attribute("Slow", "aria-pressed") == "true"
+}
+
 test "a touch that's interrupted lets go of the line without tugging it" {
   tab = open_blank_tab()
   tab.add_touch_screen()
