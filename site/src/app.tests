@@ -70,6 +70,19 @@ test "Space doesn't press a button again after a finger has tapped it" {
   expect tab.attribute("Slow", "aria-pressed") == "true"
 }
 
+test "a button keeps the focus if the keyboard pressed it, and never if a mouse or a finger did" {
+  set_time_limit(2m)
+  tab = open_field()
+  for label in ["Tug", "Slow", "Pause", "Hum", "Dancer", "Fresh"] {
+    tab.click(label)
+    expect not tab.is_focused(label)
+    tab.tap(label)
+    expect not tab.is_focused(label)
+    tab.press_in(label, "enter")
+    expect tab.is_focused(label)
+  }
+}
+
 test "a touch that's interrupted lets go of the line without tugging it" {
   tab = open_blank_tab()
   tab.add_touch_screen()
