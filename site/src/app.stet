@@ -12,7 +12,7 @@ view Page() {
     class="light"
     on.keydown={field.press_key(event)}
     on.keyup={field.release_key(event)}
-    on.pointerup={field.free_space_bar()}
+    on.mouseup={field.free_space_bar()}
   >
     <Stage/>
     <Gauges/>

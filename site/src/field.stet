@@ -112,7 +112,7 @@ pub fn release_key(event: KeyEvent) {
 }
 
 // A button that's clicked would otherwise keep the focus, and the next Space would press it again
-// and not tug.
+// and not tug. Call this on a mouseup, since a tap moves the focus only after its pointerup.
 pub fn free_space_bar() {
   if is_focused("button") { document.active_element?.as<HTMLElement>()?.blur() }
 }
