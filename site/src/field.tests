@@ -1,4 +1,4 @@
-import test_tabs { css }
+import test_tabs { css, wait }
 import ./helpers { Twin, figure_in }
 import ./paint/camera { Point }
 import ./rules/flight { Setup }
@@ -65,4 +65,23 @@ test "the browser's own shortcuts and the right button leave the line alone" {
   expect twin.tab.attribute("Pause", "aria-pressed") == "true"
   twin.fly(3)
   expect is_in_step(twin)
+}
+
+// The pull at the hand after a tug and four frames, each of which moves the flight on by 0.1 s.
+fn pull_late_in_a_tug(frames_a_second: Int) -> Int {
+  tab = Twin(Setup {}).tab
+  tab.set_frame_rate(frames_a_second)
+  wait(1s)
+  tab.press_in("Tug", "enter")
+  wait(4s / frames_a_second)
+  tab.press_in("Pause", "enter")
+  wait(200ms)
+  pull = figure_in(tab, "#at-hand")
+  tab.close()
+  pull
+}
+
+test "a tug is as long at two frames a second as at ten" {
+  set_time_limit(2m)
+  expect pull_late_in_a_tug(2) == pull_late_in_a_tug(10)
 }
