@@ -2,6 +2,7 @@ import test_tabs { css, wait }
 import ./helpers { Twin, figure_in }
 import ./paint/camera { Point }
 import ./rules/flight { Setup }
+import ./rules/grip { Grip }
 import ./rules/hand { Reach }
 
 with test_tabs
@@ -84,4 +85,28 @@ fn pull_late_in_a_tug(frames_a_second: Int) -> Int {
 test "a tug is as long at two frames a second as at ten" {
   set_time_limit(2m)
   expect pull_late_in_a_tug(2) == pull_late_in_a_tug(10)
+}
+
+test "at any frame rate, a tug begins and ends by the flight's clock, even if Space is held" {
+  set_time_limit(3m)
+  frames_a_second = each(1, 4, 10, 20)
+  var twin = Twin(Setup {}), held = Grip()
+  tab = twin.tab
+  tab.set_frame_rate(frames_a_second)
+  wait(1s)
+  tab.key_down("space")
+  held.tug()
+
+  seconds = min(1.0 / F64(frames_a_second), 0.1)
+  for frame in 0..14 {
+    if frame == 3 { tab.key_repeat("space") }
+    wait(1s / frames_a_second)
+    twin.outing.advance_by(seconds, Setup {}, held.reach())
+    held.pass_time(seconds)
+  }
+
+  tab.click("Pause")
+  wait(200ms)
+  pull = twin.outing.flight.line.pull_at_hand().tension
+  expect F64(figure_in(tab, "#at-hand")) == pull.round()
 }
