@@ -6,7 +6,7 @@ import ./rules/flight { Flight, Setup }
 import ./rules/grip { Grip, Key }
 import ./rules/line { fewest_in_air, total_lengths }
 import ./rules/mood { Mood }
-import ./rules/outing { Outing }
+import ./rules/outing { Outing, longest_frame }
 import ./rules/reading { Reading }
 import ./rules/trim { Trim, deepest_bow, longest_slide, longest_tail }
 
@@ -31,7 +31,8 @@ task fly {
   var last_frame = await Window.next_frame()
   loop {
     now = await Window.next_frame()
-    seconds = (now - last_frame) / 1000.0 * (if @is_slow { slow_motion } else { 1.0 })
+    gap = (now - last_frame) / 1000.0 * (if @is_slow { slow_motion } else { 1.0 })
+    seconds = min(gap, longest_frame)
     last_frame = now
     @outing.advance_by(seconds, @setup, @grip.reach())
     @grip.pass_time(seconds)

@@ -9,7 +9,7 @@ pub const most_samples = 12 * samples_a_second
 const ticks_a_sample = 10
 
 // A hidden tab gets no frames, so a gap that's longer than this many seconds is cut short.
-const longest_frame = 0.1
+pub const longest_frame = 0.1
 
 // `pitch` is how far the nose is raised above level, in degrees.
 pub data Sample {
