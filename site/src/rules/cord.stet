@@ -19,6 +19,14 @@ pub fn Cord.pull(self, end: Bead, other_end: Bead) -> Pull {
   // It never pushes, even when its ends are rushing together.
   claim result.tension >= 0.0
 
+  // Whatever tension the formula gives, it pulls with, straight toward the other end.
+  spec offset = other_end.position - end.position
+  spec parting_speed = (other_end.velocity - end.velocity).dot(offset.direction())
+  spec by_formula = @tension(offset.length(), parting_speed)
+  claim if by_formula > 0.0 {
+    result.tension == by_formula and identical(result.force, offset.direction() * by_formula)
+  }
+
   span = other_end.position - end.position
   along = span.direction()
   tension = @tension(span.length(), (other_end.velocity - end.velocity).dot(along))
@@ -33,8 +41,8 @@ fn Cord.tension(self, distance: F64, parting_speed: F64) -> F64 {
   }
 }
 
-// A cord that never pulled would keep the claims above. This says that one of an ordinary size does
-// pull, once it's stretched by a millimeter and isn't closing.
+// A formula that never gave any tension would keep the claims above. This says that a cord of an
+// ordinary size does pull, once it's stretched by a millimeter and isn't closing.
 pub proof fn a_stretched_cord_pulls(cord: Cord, distance: F64, parting_speed: F64) {
   require 0.0 <= cord.length <= 100.0, 1.0 <= cord.stiffness <= 1e6, 0.0 <= cord.damping <= 1e6
   require cord.length + 0.001 <= distance <= 1000.0, 0.0 <= parting_speed <= 1000.0

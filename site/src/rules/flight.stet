@@ -89,8 +89,15 @@ pub fn Flight.advance(edit self, setup: Setup, reach: Reach) {
   // A stalled kite is never given more line, which would drop it.
   claim if old @is_stalled() { @line.notches_in_air() <= old @line.notches_in_air() }
 
+  // The hand goes where it's told, and feels the kite only through its own end of the line.
+  // That's the second length, if the first has just been wound in.
+  claim any end in (old @line.in_air)[..2] {
+    identical(@hand, hand.moved(old @hand, reach, end.pull.force))
+  }
+
   // The kite is moved by the air, the cords that are taut and its tail, and by nothing else.
-  claim last Tail.advance returned from_tail
+  claim last Tail.advance(_, tied_to, _, _) returned from_tail
+    and identical(tied_to, old @disk)
     and identical(@disk, kite_after_tick(old self, @air, @bridle, setup.trim, from_tail))
 
   // The line moves once, and its end gets the opposite of what those cords give the kite.
@@ -125,6 +132,7 @@ pub fn Flight.advance(edit self, setup: Setup, reach: Reach) {
 fn Flight.follow(edit self, setup: Setup) {
   claim identical(@disk, old @disk) and identical(@line.knot(), old @line.knot())
   claim @trim == setup.trim and @is_down == old @is_down
+  claim identical(@hand, old @hand)
   claim if old @is_stalled() { @line.notches_in_air() <= old @line.notches_in_air() }
 
   if not @holds_reel(setup) { @line.turn_reel(setup.lengths, @hand) }

@@ -5,6 +5,9 @@ import ./bead { Bead }
 import ./cord { Cord, Pull }
 import ./vector { Vector }
 
+// The count of lengths mustn't rest on a check at run time, such as that the reel isn't empty.
+must only panic explicitly
+
 pub const total_lengths = 40
 
 // With less than this in the air, the kite would be on top of the flyer.
@@ -57,7 +60,11 @@ pub fn Line.turn_reel(edit self, wanted: Lengths, hand: Bead) {
     @notches_in_air() == old @notches_in_air() + 1
   }
 
+  // It adds or takes a length only at the hand, and leaves the rest of the line just as it was.
   claim identical(@knot(), old @knot())
+  claim every from_kite in 1..=min(@in_air.size, old @in_air.size) {
+    identical(@in_air[@in_air.size - from_kite], (old @in_air)[old @in_air.size - from_kite])
+  }
 
   if @in_air.size > wanted {
     @wind_in()

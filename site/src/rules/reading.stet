@@ -27,6 +27,7 @@ pub fn Reading.of(flight: Flight) -> Reading {
     none => flight.is_down
   }
 
+  claim if flight.disk.position.y >= 0.0 { is_nearest(result.height, flight.disk.position.y) }
   claim is_nearest(result.pull_at_hand, flight.line.pull_at_hand().tension)
   claim is_nearest(result.pull_at_kite, flight.line.pull_at_kite().tension)
 
