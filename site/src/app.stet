@@ -2,7 +2,10 @@ import widgets/tooltips
 import ./field
 import ./gauges { Gauges }
 import ./panel { Panel }
+import ./sound { BrowserSpeaker, Speaker }
 import ./stage { Stage }
+
+with Speaker = BrowserSpeaker {}
 
 // Nothing is saved.
 claim never uses Storage

@@ -32,17 +32,29 @@ fn new_hummer() -> Hummer {
   Hummer { context, reed, volume }
 }
 
+// A test can't hear, so it puts its own speaker here. `gain` is from 0 to 1.
+pub port Speaker {
+  play(hertz: F64, gain: F64)
+}
+
+pub data BrowserSpeaker {}
+
+pub BrowserSpeaker is Speaker {
+  fn play(self, hertz: F64, gain: F64) {
+    Hummer { context, reed, volume } = sound.hummer else panic("it's made before anything plays")
+    reed.frequency.set_target_at_time(hertz, context.current_time, glide)
+    volume.gain.set_target_at_time(gain, context.current_time, glide)
+  }
+}
+
 // This goes by the clock and not by frames, so that it's still there to silence a hidden tab.
 task play {
   run while @hummer is not none
 
-  Hummer { context, reed, volume } = @hummer else return
   loop {
     note = Hum.of(field.outing.flight)
     is_heard = @is_on and not field.is_paused and Window.is_visible()
-    loudness = if is_heard { note.loudness * full_volume } else { 0.0 }
-    reed.frequency.set_target_at_time(note.hertz, context.current_time, glide)
-    volume.gain.set_target_at_time(loudness, context.current_time, glide)
+    Speaker.play(note.hertz, if is_heard { note.loudness * full_volume } else { 0.0 })
     await sleep(50ms)
   }
 }
