@@ -64,7 +64,11 @@ spec fn is_rounded_up(newtons: Int?, tension: F64) -> Bool {
   tension > largest_figure or (tension > 0.0 and F64(figure) == tension.ceil())
 }
 
-fn rounded(value: F64) -> Int { value.round().to_int_clamped() }
+fn rounded(value: F64) -> Int {
+  claim is_nearest(result, value)
+
+  value.round().to_int_clamped()
+}
 
 // This rounds up, so that a leg that pulls at all never reads as nothing.
 fn taut_newtons(tension: F64) -> Int? {
