@@ -162,3 +162,12 @@ test "no handling makes the flight blow up" (first: Setup, moves: List<(Setup, T
     expect is_sound(flight)
   }
 }
+
+test "a soarer in a steady wind gets from twenty lengths to forty in three minutes, and stays up" {
+  set_time_limit(2m)
+  soaring = Setup { trim: trim.Preset.soarer.trim }
+  var flight = Flight(soaring)
+  fly(edit flight, each(15.0, 20.0, 40.0, 60.0), soaring)
+  fly(edit flight, 180.0, Setup { ..soaring, lengths: 40 })
+  expect flight.line.in_air.size == 40 and not flight.is_down
+}
