@@ -171,3 +171,26 @@ test "a soarer in a steady wind gets from twenty lengths to forty in three minut
   fly(edit flight, 180.0, Setup { ..soaring, lengths: 40 })
   expect flight.line.in_air.size == 40 and not flight.is_down
 }
+
+type Seconds = Int where 0 <= it <= 40
+
+test "whatever the trim, a kite that pulls and isn't stalled keeps getting the line that's wanted" (
+  setup: Setup,
+  start: Seconds,
+) {
+  set_time_limit(5m)
+  var flight = Flight(setup), seconds_owed = 0.0
+  fly(edit flight, F64(start), setup)
+  while flight.line.in_air.size < 40 and flight.seconds() < 100.0 {
+    count = flight.line.in_air.size
+    if not flight.is_stalled() and flight.line.pull_at_hand().tension > 20.0 {
+      seconds_owed += tick
+    }
+
+    flight.advance(Setup { ..setup, lengths: 40 }, Reach())
+    if flight.line.in_air.size > count { seconds_owed = 0.0 }
+
+    // Each length takes less than six seconds of such flight.
+    expect seconds_owed < 6.0
+  }
+}
