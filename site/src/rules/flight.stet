@@ -23,6 +23,11 @@ const grass_damping = 12.0
 // From this many degrees to the air, the flyer takes the kite to be on the brink of a stall.
 const brink_angle = 22.0
 
+// The reel's three paces, as the ticks that it takes for each notch.
+const full_pace = 1
+const towing_pace = 3
+const creeping_pace = 10
+
 // Everything that the flyer chooses, apart from where the hand is.
 pub data Setup { trim: Trim = Trim {}, wind: Wind = :steady, lengths: Lengths = 20 }
 
@@ -36,6 +41,7 @@ pub type Flight {
   pub readonly trim: Trim,
   pub readonly ticks: Int = 0,
   pub readonly is_down: Bool = false,
+  ticks_since_notch: Size = 0,
 }
 
 // A kite that has just been let go, a little to one side of the wind.
@@ -89,6 +95,14 @@ pub fn Flight.advance(edit self, setup: Setup, reach: Reach) {
   // A stalled kite is never given more line, which would drop it.
   claim if old @is_stalled() { @line.notches_in_air() <= old @line.notches_in_air() }
 
+  // One that isn't stalled, and pulls, gets a notch of the line that it lacks if it has had none
+  // in the last nine ticks.
+  claim @ticks_since_notch
+    == if has_turned(old @line, @line) { 0 } else { old @ticks_since_notch + 1 }
+  claim if is_due_a_notch(old self, setup.lengths) {
+    @line.notches_in_air() == old @line.notches_in_air() + 1
+  }
+
   // The hand goes where it's told, and feels the kite only through its own end of the line.
   // That's the second length, if the first has just been wound in.
   claim any end in (old @line.in_air)[..2] {
@@ -135,7 +149,9 @@ fn Flight.follow(edit self, setup: Setup) {
   claim identical(@hand, old @hand)
   claim if old @is_stalled() { @line.notches_in_air() <= old @line.notches_in_air() }
 
+  notches = @line.notches_in_air()
   if not @holds_reel(setup) { @line.turn_reel(setup.lengths, @hand) }
+  @ticks_since_notch = if @line.notches_in_air() == notches { @ticks_since_notch + 1 } else { 0 }
 
   // Left alone, a dance takes half a minute to grow. A puff shows at once how a new trim behaves.
   if setup.trim != @trim { @air.start_puff() }
@@ -146,12 +162,20 @@ fn Flight.follow(edit self, setup: Setup) {
   @tail.trim_to(@trim.tail, @disk)
 }
 
-// Letting line out steepens a kite's angle to the air, so that waits while it's on the brink of a
-// stall. In a breeze it's wound in at a third of the speed, or it would be towed overhead and fall.
 fn Flight.holds_reel(self, setup: Setup) -> Bool {
-  if @is_down { return false }
-  if @line.in_air.size > setup.lengths { return setup.wind != :still and @ticks % 3 != 0 }
-  @airflow().angle.abs() > brink_angle
+  if @is_stalled() and @line.in_air.size <= setup.lengths { return true }
+  @ticks_since_notch + 1 < @reel_pace(setup)
+}
+
+// Letting line out steepens a kite's angle to the air, so that creeps while it's on the brink of a
+// stall. In a breeze it's wound in at a third of the speed, or it would be towed overhead and fall.
+fn Flight.reel_pace(self, setup: Setup) -> Int {
+  if @is_down { return full_pace }
+  if @line.in_air.size > setup.lengths {
+    return if setup.wind == :still { full_pace } else { towing_pace }
+  }
+
+  if @airflow().angle.abs() > brink_angle { creeping_pace } else { full_pace }
 }
 
 // The height of the lowest point of the rim.
@@ -170,6 +194,17 @@ fn grass_load(disk: Disk) -> Load {
   }
 
   load
+}
+
+spec fn has_turned(before: Line, after: Line) -> Bool {
+  after.notches_in_air() != before.notches_in_air()
+}
+
+spec fn is_due_a_notch(flight: Flight, wanted: Lengths) -> Bool {
+  flight.line.in_air.size < wanted
+    and not flight.is_stalled()
+    and flight.line.pull_at_hand().tension > 20.0
+    and flight.ticks_since_notch >= 9
 }
 
 // What one leg gives the kite, which is nothing unless it's taut.

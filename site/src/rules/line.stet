@@ -73,7 +73,7 @@ pub fn Line.turn_reel(edit self, wanted: Lengths, hand: Bead) {
   }
 }
 
-pub spec fn Line.notches_in_air(self) -> Int { @in_air.size * notches_per_length - @wound_notches }
+pub fn Line.notches_in_air(self) -> Int { @in_air.size * notches_per_length - @wound_notches }
 
 fn Line.wind_in(edit self) {
   require @in_air.size > fewest_in_air
