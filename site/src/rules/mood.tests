@@ -113,3 +113,15 @@ test "in any breeze, a climber can be reeled from any length to any other, and s
   _ = moods(edit flown, 75, Setup { wind, lengths: to })
   expect not flown.flight.is_down and flown.flight.line.in_air.size == to
 }
+
+test "a climber stays up when the flyer turns the reel back on a short line" {
+  // Each step is the lengths that are asked for, and the seconds until the next.
+  (wind, steps) = each(
+    (Wind.light, [(20, 27), (10, 23), (40, 30)]),
+    (Wind.light, [(10, 35), (20, 6), (10, 30)]),
+    (Wind.fresh, [(10, 26), (20, 2), (10, 30)]),
+  )
+  var flown = Outing(Setup { wind, lengths: steps[0].0 })
+  for (lengths, seconds) in steps { _ = moods(edit flown, seconds, Setup { wind, lengths }) }
+  expect not flown.flight.is_down
+}
