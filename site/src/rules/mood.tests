@@ -1,3 +1,4 @@
+import random
 import ./air { Wind }
 import ./flight { Setup }
 import ./hand { Reach }
@@ -123,5 +124,24 @@ test "a climber stays up when the flyer turns the reel back on a short line" {
   )
   var flown = Outing(Setup { wind, lengths: steps[0].0 })
   for (lengths, seconds) in steps { _ = moods(edit flown, seconds, Setup { wind, lengths }) }
+  expect not flown.flight.is_down
+}
+
+test "in any breeze, a climber stays up however often it's reeled in short and let out again" (
+  wind: Breeze,
+  seed: u64,
+) {
+  set_time_limit(10m)
+  var flown = Outing(Setup { wind }), dice = random.new(seed)
+  for _ in 0..15 {
+    for lengths in [10 + dice.below(2), 11 + dice.below(30)] {
+      _ = moods(edit flown, 1 + dice.below(if lengths < 12 { 30 } else { 8 }), Setup {
+        wind,
+        lengths,
+      })
+    }
+  }
+
+  _ = moods(edit flown, 20, Setup { wind, lengths: 10 })
   expect not flown.flight.is_down
 }
