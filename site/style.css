@@ -61,7 +61,7 @@ aside button:hover { border-color: var(--ink) }
 aside button[aria-pressed="true"] { color: var(--paper); background: var(--ink); border-color: var(--ink) }
 .presets { display: grid; grid-template-columns: repeat(3, 1fr); gap: 0.4rem }
 .closeup { position: relative }
-.closeup canvas { display: block; width: 100%; height: clamp(10rem, 100dvh - 32rem, 13.5rem); border-radius: 0.5rem; cursor: ew-resize; touch-action: pan-y }
+.closeup canvas { display: block; width: 100%; height: clamp(10rem, 100dvh - 32.6rem, 13.5rem); border-radius: 0.5rem; cursor: ew-resize; touch-action: pan-y }
 .closeup figcaption { position: absolute; right: 0.4rem; bottom: 3.2rem; padding: 0.1rem 0.5rem; border-radius: 1rem; color: var(--ink); background: rgb(251 241 220 / 0.75); pointer-events: none }
 .legs { display: grid; grid-template-columns: repeat(3, 1fr); height: 2.4rem; margin: 0.4rem 0 0; text-align: center }
 .legs dt { font-size: 0.8rem; color: var(--faded-ink) }
@@ -74,6 +74,8 @@ aside button[aria-pressed="true"] { color: var(--paper); background: var(--ink);
 .slider input { grid-column: 1 / -1; width: 100%; margin: 0; accent-color: var(--vermilion) }
 .reel { display: grid; gap: 0.35rem; padding-top: 0.8rem; border-top: 1px solid var(--rule) }
 .reel p { margin: 0; font-size: 0.8rem; color: var(--faded-ink); text-align: center; font-variant-numeric: tabular-nums }
+/* This keeps its row while it's empty, so that the controls below it stay put. */
+#holdup { height: 1rem; margin-block: -0.35rem -0.4rem; line-height: 1rem; font-weight: 600; color: var(--vermilion) }
 .tally { display: flex; gap: 2px }
 .tally i { flex: 1; height: 0.6rem; border-radius: 1px; background: #d3bb8d }
 .tally .in-air { background: var(--indigo) }

@@ -75,6 +75,12 @@ view Reel() {
     <p id="lengths">
       "{reading.in_air} in the air + {reading.on_reel} on the reel = {total_lengths}"
     </p>
+    <p id="holdup" role="status">
+      // A paused flight hasn't heard that no more is wanted, so this asks the slider too.
+      if reading.holdup is some(holdup) and field.setup.lengths > reading.in_air {
+        "Waiting: {holdup.words}"
+      }
+    </p>
   </div>
 }
 

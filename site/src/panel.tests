@@ -1,4 +1,4 @@
-import test_tabs { BrowserTab, css, wait }
+import test_tabs { BrowserTab, becomes_true, css, wait }
 import ./helpers { figure_in, mood_in, open_field, text_of }
 
 with test_tabs
@@ -43,6 +43,80 @@ test "the reel takes time, and its two counts make forty on the way out and in" 
   }
 
   expect counts.size >= 10
+}
+
+fn holdup_in(tab: BrowserTab) -> Text { tab.texts(css("#holdup")).join("") }
+
+test "a soarer is given all the line that's asked for, and then nothing is waiting" {
+  set_time_limit(5m)
+  tab = open_field()
+  tab.click("Soarer")
+  wait(60s)
+  tab.type("Line to let out", "40")
+  expect becomes_true(180s, () => text_of(tab, "#lengths") == "40 in the air + 0 on the reel = 40")
+  expect holdup_in(tab) == "" and not tab.is_visible("Launch again")
+}
+
+// A tab whose kite has just begun to sit in a stall, on twenty lengths.
+fn open_stalled() -> BrowserTab {
+  tab = open_field()
+  tab.type("Bridle knot", "20")
+  wait(12s)
+  tab
+}
+
+test "the page says that line is waiting for a stall, until no more is wanted, even in a pause" {
+  set_time_limit(2m)
+  tab = open_stalled()
+  tab.type("Line to let out", "40")
+  wait(1800ms)
+  expect holdup_in(tab) == ""
+  wait(1200ms)
+  expect figure_in(tab, "#lengths") == 20 and holdup_in(tab) == "Waiting: the kite is stalled"
+
+  if each(false, true) { tab.click("Pause") }
+  tab.type("Line to let out", "20")
+  expect holdup_in(tab) == ""
+}
+
+test "time that's paused isn't waiting, and the message goes when line moves again" {
+  set_time_limit(2m)
+  tab = open_stalled()
+  tab.click("Pause")
+  tab.type("Line to let out", "40")
+  wait(5s)
+  expect holdup_in(tab) == ""
+  tab.click("Pause")
+  wait(3s)
+  expect holdup_in(tab) == "Waiting: the kite is stalled"
+
+  tab.click("Climber")
+  expect becomes_true(20s, () => figure_in(tab, "#lengths") > 20)
+  expect holdup_in(tab) == ""
+}
+
+test "the page says that the line is slack when the kite lies on the grass" {
+  set_time_limit(2m)
+  tab = open_field()
+  tab.click("Still")
+  wait(30s)
+  expect mood_in(tab) == "Down in the grass" and holdup_in(tab) == ""
+  tab.type("Line to let out", "40")
+  wait(3s)
+  expect figure_in(tab, "#lengths") == 20 and holdup_in(tab) == "Waiting: the line is slack"
+}
+
+test "the waiting message moves no control and covers nothing, on a laptop or a phone" {
+  set_time_limit(2m)
+  tab = open_stalled()
+  (width, height) = each((1280, 800), (340, 640))
+  tab.resize(width, height)
+  tab.type("Line to let out", "40")
+  places = tab.bounding_boxes(css("aside input, aside button, #lengths"))
+  wait(3s)
+  expect holdup_in(tab) == "Waiting: the kite is stalled"
+  expect tab.bounding_boxes(css("aside input, aside button, #lengths")) == places
+  expect not places.any(place => place.overlaps(tab.bounding_box(css("#holdup"))))
 }
 
 test "bowing the spars turns the climber into a dancer" {

@@ -32,9 +32,18 @@ const full_pace = 1
 const towing_pace = 3
 const creeping_pace = 10
 
+// Line that's wanted is said to be waiting once it has stood still for two seconds.
+const patient_ticks = 600
+
+pub table Holdup | words: Str {
+  stall          | "the kite is stalled"
+  slack          | "the line is slack"
+}
+
 // Everything that the flyer chooses, apart from where the hand is.
 pub data Setup { trim: Trim = Trim {}, wind: Wind = :steady, lengths: Lengths = 20 }
 
+// `ticks_waited` is how long more lengths have been wanted without the reel turning.
 pub type Flight {
   pub readonly air: Air,
   pub readonly hand: Bead,
@@ -46,6 +55,7 @@ pub type Flight {
   pub readonly ticks: Int = 0,
   pub readonly is_down: Bool = false,
   ticks_since_notch: Size = 0,
+  ticks_waited: Size = 0,
 }
 
 // A kite that has just been let go, a little to one side of the wind.
@@ -84,6 +94,15 @@ pub fn Flight.is_stalled(self) -> Bool {
   not @is_down and @airflow().is_stalled()
 }
 
+// Why the line that's wanted isn't coming, if it has been waiting.
+pub fn Flight.holdup(self) -> Holdup? {
+  claim (result is none) == (@ticks_waited < 2 * 300)
+  claim if result is some(why) { (why == :stall) == @is_stalled() }
+
+  if @ticks_waited < patient_ticks { return none }
+  if @is_stalled() { :stall } else { :slack }
+}
+
 pub fn Flight.pull_of(self, leg: Leg) -> Pull {
   claim identical(result, @bridle.cord(leg).pull(@disk.bead_at(leg.anchor), @line.knot()))
 
@@ -106,6 +125,14 @@ pub fn Flight.advance(edit self, setup: Setup, reach: Reach) {
   claim if is_due_a_notch(old self, setup.lengths) {
     @line.notches_in_air() == old @line.notches_in_air() + 1
   }
+
+  // Line that's wanted either comes or is counted as waiting, and nothing else is.
+  claim @ticks_waited
+    == if @line.in_air.size < setup.lengths and not has_turned(old @line, @line) {
+      old @ticks_waited + 1
+    } else {
+      0
+    }
 
   // The hand goes where it's told, and feels the kite only through its own end of the line.
   // That's the second length, if the first has just been wound in.
@@ -155,7 +182,13 @@ fn Flight.follow(edit self, setup: Setup) {
 
   notches = @line.notches_in_air()
   if not @holds_reel(setup) { @line.turn_reel(setup.lengths, @hand) }
-  @ticks_since_notch = if @line.notches_in_air() == notches { @ticks_since_notch + 1 } else { 0 }
+  has_stood = @line.notches_in_air() == notches
+  @ticks_since_notch = if has_stood { @ticks_since_notch + 1 } else { 0 }
+  @ticks_waited = if has_stood and @line.in_air.size < setup.lengths {
+    @ticks_waited + 1
+  } else {
+    0
+  }
 
   // Left alone, a dance takes half a minute to grow. A puff shows at once how a new trim behaves.
   if setup.trim != @trim { @air.start_puff() }

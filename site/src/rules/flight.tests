@@ -194,3 +194,38 @@ test "whatever the trim, a kite that pulls and isn't stalled keeps getting the l
     expect seconds_owed < 6.0
   }
 }
+
+test "line is waiting two seconds after it's asked for, until it moves or isn't wanted" {
+  stalling = Setup { trim: Trim { knot: 20 } }
+  more = Setup { ..stalling, lengths: 40 }
+  var flight = Flight(Setup {})
+  fly(edit flight, 12.0, stalling)
+  fly(edit flight, 2.0 - tick, more)
+  expect flight.holdup() is none
+  fly(edit flight, tick, more)
+  expect flight.holdup() == :stall
+
+  if each(true, false) {
+    flight.advance(stalling, Reach())
+  } else {
+    while flight.line.in_air.size == 20 {
+      expect flight.holdup() == :stall or not flight.is_stalled()
+      expect flight.holdup() is not none
+      flight.advance(Setup { lengths: 40 }, Reach())
+    }
+  }
+
+  expect flight.holdup() is none
+}
+
+test "a line that's said to be slack isn't pulling hard enough to draw any, or is about to move" (
+  setup: Setup,
+) {
+  set_time_limit(5m)
+  var flight = Flight(setup)
+  for _ in 0..30 * 300 {
+    is_misjudged = flight.holdup() == :slack and flight.line.pull_at_hand().tension > 20.0
+    flight.advance(Setup { ..setup, lengths: 40 }, Reach())
+    if is_misjudged { expect flight.holdup() is none }
+  }
+}

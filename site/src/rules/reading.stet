@@ -1,6 +1,6 @@
 // The figures that the page shows, rounded as it shows them.
 import ./bridle { Leg }
-import ./flight { Flight }
+import ./flight { Flight, Holdup }
 
 // `newtons` is none for a leg that's slack.
 pub data LegReading { key leg: Leg, newtons: Int? }
@@ -16,11 +16,13 @@ pub data Reading {
   legs: List<LegReading>,
   on_reel: Int,
   in_air: Int,
+  holdup: Holdup?,
 }
 
 pub fn Reading.of(flight: Flight) -> Reading {
   claim result.on_reel + result.in_air == 40
   claim result.in_air == flight.line.in_air.size
+  claim result.holdup == flight.holdup()
   claim result.is_stalled == (not flight.is_down and flight.airflow().is_stalled())
   claim match result.angle {
     some(angle) => not flight.is_down and is_nearest(angle, flight.airflow().angle)
@@ -49,6 +51,7 @@ pub fn Reading.of(flight: Flight) -> Reading {
     }),
     on_reel: flight.line.on_reel,
     in_air: flight.line.in_air.size,
+    holdup: flight.holdup(),
   }
 }
 
