@@ -1,5 +1,5 @@
 import test_tabs { BrowserTab, becomes_true, css, wait }
-import ./helpers { figure_in, mood_in, open_field, text_of }
+import ./helpers { figure_in, mood_in, open_field, open_steady, text_of }
 
 with test_tabs
 
@@ -162,4 +162,25 @@ test "a slider keeps the arrow keys, and a button keeps Space" {
 
   // Had either key reached the line too, it would have ended the pause.
   expect tab.attribute("Pause", "aria-pressed") == "true"
+}
+
+test "once Tail has been dragged to eight ribbons, the down arrow pulls and leaves them on" {
+  set_time_limit(2m)
+  tab = open_steady()
+  box = tab.bounding_box("Tail")
+  tab.point_at("Tail", box.width * 5.0 / 16.0, box.height / 2.0)
+  tab.pointer_down()
+  tab.point_at("Tail", box.width / 2.0, box.height / 2.0)
+  tab.pointer_up()
+  expect slider_words(tab)[2] == "8 ribbons"
+
+  tab.key_down("down")
+  var hardest_pull = 0
+  for _ in 0..5 {
+    wait(200ms)
+    tab.key_repeat("down")
+    hardest_pull = max(hardest_pull, figure_in(tab, "#at-hand"))
+  }
+
+  expect slider_words(tab)[2] == "8 ribbons" and hardest_pull > 140
 }
