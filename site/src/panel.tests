@@ -184,3 +184,70 @@ test "once Tail has been dragged to eight ribbons, the down arrow pulls and leav
 
   expect slider_words(tab)[2] == "8 ribbons" and hardest_pull > 140
 }
+
+const sliders: List<Text> = ["Bridle knot", "Bow of the spars", "Tail", "Line to let out"]
+
+type Handling =
+  | click
+  | right_click
+  | drag
+  | drag_off
+  | click_label
+  | tap
+  | tap_label
+  | swipe
+  | canceled_swipe
+
+fn handle(tab: BrowserTab, slider: Str, handling: Handling) {
+  label = css(".slider span", text: slider)
+  match handling {
+    :click => tab.click(slider)
+    :right_click => tab.right_click(slider)
+    :click_label => tab.click(label)
+    :tap => tab.tap(slider)
+    :tap_label => tab.tap(label)
+    :drag | :drag_off => {
+      tab.point_at(slider, 100.0, 8.0)
+      tab.pointer_down()
+      tab.point_at(slider, 180.0, if handling == :drag { 8.0 } else { -200.0 })
+      tab.pointer_up()
+    }
+    :swipe | :canceled_swipe => {
+      tab.finger_down(slider, 100.0, 8.0)
+      tab.finger_move(slider, 180.0, 8.0)
+      if handling == :swipe { tab.finger_up() } else { tab.cancel_touch() }
+    }
+  }
+}
+
+test "however a slider is let go, and whichever had the focus, the arrows only move the flyer" {
+  set_time_limit(5m)
+  tab = open_field()
+  handling = each(Handling.all)
+  for slider in sliders {
+    for was_focused in ["Dancer", "Tail"] {
+      tab.press_in("Pause", "enter")
+      tab.focus(was_focused)
+      handle(tab, slider, handling)
+      words = slider_words(tab)
+      expect tab.attribute("Pause", "aria-pressed") == "true"
+      for key in ["down", "left", "up", "right"] {
+        tab.press(key)
+        expect slider_words(tab) == words
+      }
+
+      // Taking hold of the line ends a pause.
+      expect tab.attribute("Pause", "aria-pressed") == "false"
+    }
+  }
+}
+
+test "a slider that's reached by Tab keeps the arrows, even after the one before it was clicked" {
+  tab = open_field()
+  tab.click("Pause")
+  if each(true, false) { tab.click("Bow of the spars") } else { tab.focus("Bow of the spars") }
+  tab.press("tab")
+  tab.press("down")
+  expect slider_words(tab)[2] == "4 ribbons" and tab.is_focused("Tail")
+  expect tab.attribute("Pause", "aria-pressed") == "true"
+}
