@@ -114,8 +114,13 @@ pub fn release_key(event: KeyEvent) {
 
 // A button that's clicked would otherwise keep the focus, and the next Space would press it again
 // and not tug. Call this on a mouseup, since a tap moves the focus only after its pointerup.
-pub fn free_space_bar() {
-  if is_focused("button") { document.active_element?.as<HTMLElement>()?.blur() }
+pub fn free_space_bar() { take_focus_from("button") }
+
+// A slider that's let go would likewise keep the arrows, and pulling would change its setting.
+pub fn free_arrows() { take_focus_from("input") }
+
+fn take_focus_from(selector: Str) {
+  if is_focused(selector) { document.active_element?.as<HTMLElement>()?.blur() }
 }
 
 fn arrow_of(event: KeyEvent) -> Key? { Key.all.first_where(key => key.event_key == event.key) }

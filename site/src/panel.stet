@@ -96,7 +96,14 @@ view Winds() {
 }
 
 view Slider(label: Str, amount: Int, words: Str, least: Int, most: Int, on.slide: Int) {
-  <label class="slider">
+  // A swipe ends with no click, and a tap or a click on the label moves the focus after its
+  // pointerup.
+  <label
+    class="slider"
+    on.pointerup={field.free_arrows()}
+    on.pointercancel={field.free_arrows()}
+    on.click={field.free_arrows()}
+  >
     <span>{label}</span>
     <small>{words}</small>
     <input

@@ -242,6 +242,14 @@ test "however a slider is let go, and whichever had the focus, the arrows only m
   }
 }
 
+test "a click, a tap and a swipe still set the slider that they let go" {
+  tab = open_field()
+  (handling, words) =
+    each((Handling.click, "8 ribbons"), (Handling.tap, "8 ribbons"), (Handling.swipe, "10 ribbons"))
+  handle(tab, "Tail", handling)
+  expect slider_words(tab)[2] == words
+}
+
 test "a slider that's reached by Tab keeps the arrows, even after the one before it was clicked" {
   tab = open_field()
   tab.click("Pause")
