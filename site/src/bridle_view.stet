@@ -46,7 +46,9 @@ pub view BridleView() {
       on.pointerup={let_go(event)}
       on.pointercancel={put_back(event)}
     ></canvas>
-    <figcaption>"Drag the gold knot"</figcaption>
+    <figcaption>
+      if field.is_trim_unseen { "Unpause to see the new trim" } else { "Drag the gold knot" }
+    </figcaption>
     <dl class="legs">
       for reading in field.reading.legs {
         <div>

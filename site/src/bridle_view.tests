@@ -1,5 +1,6 @@
-import test_tabs { css, wait }
-import ./helpers { figure_in, open_field, open_steady }
+import test_tabs { BrowserTab, css, wait }
+import ./helpers { Twin, figure_in, open_field, open_steady, text_of }
+import ./rules/flight { Setup }
 
 with test_tabs
 
@@ -90,4 +91,46 @@ test "only the first finger slides the knot, and only if its drag is finished" {
   is_finished = each(true, false)
   if is_finished { tab.finger_up() } else { tab.cancel_touch() }
   expect tab.value("Bridle knot") == if is_finished { "10" } else { "-5" }
+}
+
+fn caption_in(tab: BrowserTab) -> Text { text_of(tab, ".closeup figcaption") }
+
+test "in a pause, the caption says to unpause just while the chosen trim isn't the flying one" {
+  tab = Twin(Setup {}).tab
+  tab.click("Fresh")
+  tab.type("Line to let out", "30")
+  expect caption_in(tab) == "Drag the gold knot"
+
+  tab.click("Dragon")
+  wait(1s)
+  expect caption_in(tab) == "Unpause to see the new trim"
+  expect tab.attribute("Pause", "aria-pressed") == "true"
+  tab.click("Light")
+  expect caption_in(tab) == "Unpause to see the new trim"
+  tab.click("Climber")
+  expect caption_in(tab) == "Drag the gold knot"
+
+  tab.click("Dragon")
+  tab.click("Pause")
+  expect caption_in(tab) == "Drag the gold knot" and tab.value("Tail") == "16"
+
+  // Now the dragon is the flying trim.
+  wait(1s)
+  tab.click("Pause")
+  expect caption_in(tab) == "Drag the gold knot"
+  tab.click("Climber")
+  expect caption_in(tab) == "Unpause to see the new trim"
+}
+
+test "dragging the gold knot or bowing the spars in a pause says to unpause too" {
+  tab = Twin(Setup {}).tab
+  if each(true, false) {
+    tab.point_at(css("#bridle"), 90.0, 120.0)
+    tab.pointer_down()
+    tab.point_at(css("#bridle"), 92.0, 120.0)
+  } else {
+    tab.type("Bow of the spars", "6")
+  }
+
+  expect caption_in(tab) == "Unpause to see the new trim"
 }

@@ -21,6 +21,9 @@ pub var is_slow = false
 // Someone who has asked for less motion starts the flight themselves.
 pub var is_paused = Window.matches_media("(prefers-reduced-motion: reduce)")
 
+// The pictures show the flight, which takes up a new trim only as it moves on.
+pub live is_trim_unseen = @is_paused and @setup.trim != @outing.flight.trim
+
 // These follow the flight a few times a second, since nobody can read what changes in every frame.
 pub var reading = Reading.of(Flight(Setup {}))
 pub var mood = Mood.launched
