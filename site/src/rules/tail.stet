@@ -76,8 +76,8 @@ fn Tail.flutter_at(self, index: Int) -> F64 {
   flutter_strength * place / F64(longest_tail) * (@flutter_phase - lag).sin()
 }
 
-fn settled_pull(count: Ribbons, wind: air.Wind) -> Vector {
-  disk = Disk.pitched(Vector { y: 30.0 }, 0.2)
+fn settled_pull(count: Ribbons, wind: air.Wind, height: F64 = 30.0) -> Vector {
+  disk = Disk.pitched(Vector { y: height }, 0.2)
   var tail = Tail(count, disk), pull = Vector {}
   for _ in 0..6000 { pull = tail.advance(disk, 0.0, Air(wind)) }
   pull
@@ -87,6 +87,23 @@ test "a tail hangs by its weight in still air, and streams out in a wind" {
   expect settled_pull(10, :still).y.is_near(-10.0 * 0.036 * 9.8, 0.1)
   expect settled_pull(10, :steady).z.is_near(10.0 * 0.018 * 5.17 * 5.17, 0.1)
   expect settled_pull(0, :steady) == Vector {}
+}
+
+test "a long tail that hangs in the slower air near the ground pulls less" {
+  expect settled_pull(16, :steady, height: 30.0).z.is_near(7.7, 0.05)
+  expect settled_pull(16, :steady, height: 12.0).z.is_near(6.1, 0.05)
+}
+
+test "each ribbon feels the wind at its own height" {
+  // These hang straight down and slack, so only the wind can move them downwind.
+  disk = Disk.pitched(Vector { y: F64(each(9..=21)) }, tau / 4.0)
+  var tail = Tail(16, disk)
+  breeze = Air(:steady)
+  winds = tail.ribbons.map(end => breeze.aloft * (0.75 + min(end.position.y, 12.0) / 48.0))
+  _ = tail.advance(disk, 0.0, breeze)
+  for i, wind in winds {
+    expect tail.ribbons[i].velocity.z.is_near(0.018 * wind.length() * wind.z / 0.036 * tick, 1e-9)
+  }
 }
 
 test "ribbons that are slack neither pull nor push each other" {
