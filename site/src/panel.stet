@@ -96,14 +96,9 @@ view Winds() {
 }
 
 view Slider(label: Str, amount: Int, words: Str, least: Int, most: Int, on.slide: Int) {
-  // A swipe ends with no click, and a tap or a click on the label moves the focus after its
+  // A swipe ends with no click. A tap, or a click on the label, moves the focus after its
   // pointerup.
-  <label
-    class="slider"
-    on.pointerup={field.free_arrows()}
-    on.pointercancel={field.free_arrows()}
-    on.click={field.free_arrows()}
-  >
+  <label class="slider" on.pointerup={field.free_arrows()} on.pointercancel={field.free_arrows()}>
     <span>{label}</span>
     <small>{words}</small>
     <input
@@ -114,6 +109,7 @@ view Slider(label: Str, amount: Int, words: Str, least: Int, most: Int, on.slide
       max={most}
       value={amount}
       on.input={on.slide(value)}
+      on.click={field.free_arrows()}
     />
   </label>
 }
