@@ -122,6 +122,22 @@ test "ten lengths come in over five seconds in still air, and over fifteen in a 
   expect flight.line.in_air.size == 30
 }
 
+test "a dancer that's swooping on a short line is reeled in no slower for it" {
+  dancing = Setup { trim: Preset.dancer.trim, lengths: 15 }
+  var flight = settled(dancing)
+  expect flight.disk.velocity.length() > 2.5
+  fly(edit flight, 3.0, Setup { ..dancing, lengths: 13 })
+  expect flight.line.in_air.size == 13 and not flight.is_down
+}
+
+test "a climber that's well short of a stall gets two lengths in a second" {
+  var flight = settled(Setup { wind: :fresh })
+  fly(edit flight, 1.0, Setup { wind: :fresh, lengths: 40 })
+
+  // Each new length is slack for its first tick, which draws no line.
+  expect flight.line.notches_in_air() == 22 * 150 - 2
+}
+
 test "a kite is down as soon as its rim touches the grass, and no wind or tug lifts it again" {
   still = Setup { wind: :still }
   var flight = Flight(still)
@@ -165,7 +181,7 @@ test "no handling makes the flight blow up" (first: Setup, moves: List<(Setup, T
 
 test "a soarer in a steady wind gets from twenty lengths to forty in three minutes, and stays up" {
   set_time_limit(2m)
-  soaring = Setup { trim: trim.Preset.soarer.trim }
+  soaring = Setup { trim: Preset.soarer.trim }
   var flight = Flight(soaring)
   fly(edit flight, each(15.0, 20.0, 40.0, 60.0), soaring)
   fly(edit flight, 180.0, Setup { ..soaring, lengths: 40 })
