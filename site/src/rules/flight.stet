@@ -23,9 +23,11 @@ const grass_damping = 12.0
 // From this many degrees to the air, the flyer takes the kite to be on the brink of a stall.
 const brink_angle = 22.0
 
-// On fewer lengths than this, a kite that moves faster than this many meters a second is darting.
+// On a short line, a kite is at risk while it's darting or low. The units are lengths, meters a
+// second and meters.
 const short_line = 16
 const darting_speed = 2.5
+const low_height = 12.0
 
 // The reel's three paces, as the ticks that it takes for each notch.
 const full_pace = 1
@@ -208,7 +210,7 @@ fn Flight.holds_reel(self, setup: Setup) -> Bool {
 // stall. In a breeze it's wound in at a third of the speed, or it would be towed overhead and fall.
 fn Flight.reel_pace(self, setup: Setup) -> Int {
   if @is_down { return full_pace }
-  if setup.wind != :still and @is_darting_climber() { return creeping_pace }
+  if setup.wind != :still and @is_climber_at_risk() { return creeping_pace }
   if @line.in_air.size > setup.lengths {
     return if setup.wind == :still { full_pace } else { towing_pace }
   }
@@ -216,12 +218,12 @@ fn Flight.reel_pace(self, setup: Setup) -> Int {
   if @airflow().angle.abs() > brink_angle { creeping_pace } else { full_pace }
 }
 
-// Reeling would feed its swoop or surge, and it's too low to recover. Other trims are meant to
+// Reeling would feed its swoop or surge, and it has no room to recover. Other trims are meant to
 // dart, and take that risk so as not to have a slow reel.
-fn Flight.is_darting_climber(self) -> Bool {
+fn Flight.is_climber_at_risk(self) -> Bool {
   @trim == Preset.climber.trim
     and @line.in_air.size < short_line
-    and @disk.velocity.length() > darting_speed
+    and (@disk.velocity.length() > darting_speed or @disk.position.y < low_height)
 }
 
 // The height of the lowest point of the rim.

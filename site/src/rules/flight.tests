@@ -1,3 +1,5 @@
+import random
+
 type Tenths = Int where -10 <= it <= 10
 
 const calm = Setup { wind: :still, trim: Trim { tail: 0 } }
@@ -244,4 +246,17 @@ test "a line that's said to be slack isn't pulling hard enough to draw any, or i
     flight.advance(Setup { ..setup, lengths: 40 }, Reach())
     if is_misjudged { expect flight.holdup() is none }
   }
+}
+
+test "a climber that's low in a light wind stays up when it's reeled at the turns of its swoop" {
+  set_time_limit(2m)
+
+  // A long search found these two runs of changes.
+  var dice = random.new(each(4390, 5596)), flight = Flight(Setup { wind: :light })
+  for change in 0..30 {
+    lengths = if change % 2 == 0 { max(7 + dice.below(6), 10) } else { 11 + dice.below(12) }
+    fly(edit flight, F64(dice.below(9000)) * tick, Setup { wind: :light, lengths })
+  }
+
+  expect not flight.is_down
 }
