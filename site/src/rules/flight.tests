@@ -260,3 +260,33 @@ test "a climber that's low in a light wind stays up when it's reeled at the turn
 
   expect not flight.is_down
 }
+
+// Where the kite is after a pull, a step aside and some reeling.
+fn place_after_handling(setup: Setup) -> Vector {
+  var flight = Flight(setup)
+  fly(edit flight, 6.0, setup)
+  fly(edit flight, 1.0, setup, Reach(pull: 1.0, step: -0.5))
+  fly(edit flight, 9.0, Setup { ..setup, lengths: 11 })
+  fly(edit flight, 9.0, Setup { ..setup, lengths: 30 })
+  flight.disk.position
+}
+
+test "a flyer who stands gets the very flight that was recorded before anyone could run" {
+  (setup, x, y, z) = each(
+    (Setup {}, -0.8945555239267816, 17.19833118600979, 20.711919398731045),
+    (
+      Setup { wind: :light, lengths: 12 },
+      0.24818246660369667,
+      13.117458317051247,
+      13.675805843395501,
+    ),
+    (
+      Setup { wind: :fresh, trim: Preset.dancer.trim },
+      -4.30540668818159,
+      20.650157975355445,
+      28.0048160523431,
+    ),
+    (Setup { wind: :still }, -1.8729330593529334, -0.004848735519609598, 12.334922970306865),
+  )
+  expect place_after_handling(setup) == Vector { x, y, z }
+}
