@@ -7,6 +7,7 @@ import ./cord { Pull, is_taut }
 import ./disk { Disk, Load, radius }
 import ./hand { Reach, resting_place }
 import ./line { Lengths, Line }
+import ./runner { Pace, Runner }
 import ./sail { Airflow }
 import ./tail { Tail, tail_root }
 import ./trim { Preset, Trim }
@@ -48,6 +49,7 @@ pub data Setup { trim: Trim = Trim {}, wind: Wind = :steady, lengths: Lengths = 
 // `ticks_waited` is how long more lengths have been wanted without the reel turning.
 pub type Flight {
   pub readonly air: Air,
+  pub readonly runner: Runner = Runner(),
   pub readonly hand: Bead,
   pub readonly line: Line,
   pub readonly bridle: Bridle,
@@ -59,10 +61,12 @@ pub type Flight {
   ticks_since_notch: Size = 0,
   ticks_waited: Size = 0,
 }
+  claim if @is_down { @runner.pace == :stand }
 
 // A kite that has just been let go, a little to one side of the wind.
 pub fn Flight.new(setup: Setup) -> Flight {
   claim result.line.in_air.size == setup.lengths and not result.is_down
+  claim identical(result.runner, Runner())
 
   step = Vector { x: -0.12, y: launch_elevation.sin(), z: launch_elevation.cos() } * 1.15
   line = Line(setup.lengths, resting_place, step)
@@ -111,6 +115,23 @@ pub fn Flight.pull_of(self, leg: Leg) -> Pull {
   @bridle.pull(leg, @disk, @line.knot())
 }
 
+pub fn Flight.offers(self, pace: Pace) -> Bool {
+  claim result == match pace {
+    :stand => true
+    :walk => not @is_down
+    :run => not @is_down and not @runner.is_out_of_breath
+  }
+
+  pace == :stand or (not @is_down and @runner.can_take(pace))
+}
+
+pub fn Flight.choose_pace(edit self, pace: Pace) {
+  claim @runner.pace == if old @offers(pace) { pace } else { old @runner.pace }
+  claim identical(self, Flight { ..old self, runner: @runner })
+
+  if @offers(pace) { @runner.choose(pace) }
+}
+
 // Moves everything on by one tick.
 pub fn Flight.advance(edit self, setup: Setup, reach: Reach) {
   claim @line.on_reel + @line.in_air.size == 40
@@ -139,7 +160,7 @@ pub fn Flight.advance(edit self, setup: Setup, reach: Reach) {
   // The hand goes where it's told, and feels the kite only through its own end of the line.
   // That's the second length, if the first has just been wound in.
   claim any end in (old @line.in_air)[..2] {
-    identical(@hand, hand.moved(old @hand, reach, end.pull.force))
+    identical(@hand, hand.moved(old @hand, @runner.footing(), reach, end.pull.force))
   }
 
   // The kite is moved by the air, the cords that are taut and its tail, and by nothing else.
@@ -156,7 +177,8 @@ pub fn Flight.advance(edit self, setup: Setup, reach: Reach) {
   }
 
   @follow(setup)
-  @hand = hand.moved(@hand, reach, @line.pull_at_hand().force)
+  @runner.advance()
+  @hand = hand.moved(@hand, @runner.footing(), reach, @line.pull_at_hand().force)
 
   airflow = @airflow()
   var load = if @is_down { grass_load(@disk) } else { airflow.load_on(@disk, @trim.bow_share()) }
@@ -173,13 +195,14 @@ pub fn Flight.advance(edit self, setup: Setup, reach: Reach) {
   @line.advance(@hand, on_knot, @air)
   @disk.advance(load)
   @is_down = @is_down or lowest_height(@disk) <= 0.0
+  if @is_down { @runner.choose(:stand) }
   @ticks += 1
 }
 
 fn Flight.follow(edit self, setup: Setup) {
   claim identical(@disk, old @disk) and identical(@line.knot(), old @line.knot())
   claim @trim == setup.trim and @is_down == old @is_down
-  claim identical(@hand, old @hand)
+  claim identical(@hand, old @hand) and identical(@runner, old @runner)
   claim if old @is_stalled() { @line.notches_in_air() <= old @line.notches_in_air() }
 
   notches = @line.notches_in_air()
@@ -219,11 +242,12 @@ fn Flight.reel_pace(self, setup: Setup) -> Int {
 }
 
 // Reeling would feed its swoop or surge, and it has no room to recover. Other trims are meant to
-// dart, and take that risk so as not to have a slow reel.
+// dart, and take that risk so as not to have a slow reel. Keeping up with the flyer isn't darting.
 fn Flight.is_climber_at_risk(self) -> Bool {
+  speed = (@disk.velocity - @runner.footing().velocity).length()
   @trim == Preset.climber.trim
     and @line.in_air.size < short_line
-    and (@disk.velocity.length() > darting_speed or @disk.position.y < low_height)
+    and (speed > darting_speed or @disk.position.y < low_height)
 }
 
 // The height of the lowest point of the rim.

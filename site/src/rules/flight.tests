@@ -168,7 +168,8 @@ fn lowest_of_rim(disk: Disk) -> F64 {
 // Nothing in the flight is further from the flyer than a badly stretched line could reach.
 fn is_sound(flight: Flight) -> Bool {
   beads = flight.line.in_air.map(length => length.far_end) + flight.tail.ribbons
-  beads.all(bead => bead.position.length() < 120.0 and bead.velocity.length() < 150.0)
+  flyer = flight.runner.footing().position
+  beads.all(bead => (bead.position - flyer).length() < 120.0 and bead.velocity.length() < 150.0)
     and flight.disk.position.y > -0.5
     and flight.disk.spin.length() < 30.0
 }
@@ -289,4 +290,45 @@ test "a flyer who stands gets the very flight that was recorded before anyone co
     (Setup { wind: :still }, -1.8729330593529334, -0.004848735519609598, 12.334922970306865),
   )
   expect place_after_handling(setup) == Vector { x, y, z }
+}
+
+test "a run reaches the kite as late as a tug does, and never changes the wind" {
+  (lengths, delay) = each((20, 0.28), (40, 0.57))
+  setup = Setup { lengths }
+  var standing = settled(setup), running = settled(setup), is_felt = false
+  running.choose_pace(:run)
+  for ticks in 1..=600 {
+    standing.advance(setup, Reach())
+    running.advance(setup, Reach())
+    expect running.air == standing.air
+    if ticks < lengths { expect running.disk == standing.disk }
+    extra = running.line.pull_at_kite().tension - standing.line.pull_at_kite().tension
+    if F64(ticks) * tick < delay { expect extra.abs() < 2.0 }
+    if extra > 20.0 { is_felt = true }
+  }
+
+  expect is_felt
+}
+
+test "on the move, the hand keeps its reach and the reel keeps its pace" {
+  short = Setup { wind: :light, lengths: 15 }
+  var flight = Flight(short)
+  flight.choose_pace(:run)
+  fly(edit flight, 12.0, short, Reach(pull: 1.0, step: 1.0))
+  give = flight.line.pull_at_hand().force / 360.0
+  reached = flight.hand.position - flight.runner.footing().position - give
+  expect (reached - Vector { x: 2.2, y: 1.05, z: -2.3 }).length() < 0.05
+
+  fly(edit flight, 1.5, Setup { ..short, lengths: 14 }, Reach(pull: 1.0, step: 1.0))
+  expect flight.line.in_air.size == 14
+}
+
+test "once the kite is down, the flyer stands and can't be made to move" {
+  var flight = Flight(calm)
+  flight.choose_pace(:walk)
+  while not flight.is_down { flight.advance(calm, Reach()) }
+  expect flight.runner.pace == :stand and Pace.all.filter(pace => flight.offers(pace)) == [:stand]
+  flight.choose_pace(each(Pace.walk, Pace.run))
+  fly(edit flight, 0.3, calm)
+  expect flight.runner.pace == :stand and flight.runner.speed == 0
 }

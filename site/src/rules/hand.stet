@@ -23,17 +23,20 @@ pub fn Reach.new(pull: F64 = 0.0, step: F64 = 0.0) -> Reach {
 }
 
 // Returns the hand one tick later, drawn between where it's meant to be and the pull of the line.
-pub fn moved(hand: Bead, reach: Reach, from_line: Vector) -> Bead {
-  aim = resting_place + full_pull * reach.pull + full_step * reach.step
-  velocity = ((aim - hand.position) * arm_stiffness + from_line) / arm_damping
+// The flyer's `footing` carries it along.
+pub fn moved(hand: Bead, footing: Bead, reach: Reach, from_line: Vector) -> Bead {
+  aim = footing.position + resting_place + full_pull * reach.pull + full_step * reach.step
+  velocity = footing.velocity + ((aim - hand.position) * arm_stiffness + from_line) / arm_damping
   Bead { position: hand.position + velocity * tick, velocity }
 }
+
+const standing = Bead { position: Vector {} }
 
 // From rest, and with no pull from the line, the hand sets off the way that it's asked to.
 pub proof fn the_hand_obeys(reach: Reach) {
   require -0.6 <= reach.pull <= 1.0, -1.0 <= reach.step <= 1.0
 
-  spec velocity = moved(Bead { position: resting_place }, reach, Vector {}).velocity
+  spec velocity = moved(Bead { position: resting_place }, standing, reach, Vector {}).velocity
   claim if reach.step >= 0.01 { velocity.x > 0.0 }
   claim if reach.step <= -0.01 { velocity.x < 0.0 }
   claim if reach.pull >= 0.01 { velocity.z < 0.0 }
@@ -47,12 +50,15 @@ test "the hand ends up to the right, to the left, or out toward the kite, as it'
     (Reach(pull: -3.0), Vector { y: 1.77, z: 1.38 }),
   )
   var hand = Bead { position: resting_place }
-  for _ in 0..600 { hand = moved(hand, reach, Vector {}) }
+  for _ in 0..600 { hand = moved(hand, standing, reach, Vector {}) }
   expect (hand.position - place).length() < 1e-6
 }
 
 test "the hand goes no further than a full pull, and gives way to the line" {
   var hand = Bead { position: resting_place }
-  for _ in 0..600 { hand = moved(hand, Reach(pull: 5.0), Vector { z: 180.0 }) }
+  for _ in 0..600 {
+    hand = moved(hand, standing, Reach(pull: 5.0), Vector { z: 180.0 })
+  }
+
   expect (hand.position - Vector { y: 1.05, z: -1.8 }).length() < 1e-6
 }
