@@ -17,6 +17,14 @@ import ./vector { Vector }
 const launch_elevation = 0.62
 const launch_pitch = 0.65
 
+// How a friend holds the kite: the height of its middle, and the radians by which its nose is
+// raised.
+const held_height = 3.0
+const held_pitch = tau / 6.0
+
+// The friend lets go when the pull at the kite is more than this many newtons.
+const release_pull = 60.0
+
 // How the grass holds up a point of the rim, and how it slows one.
 const grass_stiffness = 500.0
 const grass_damping = 12.0
@@ -41,12 +49,14 @@ const patient_ticks = 600
 pub table Holdup | words: Str {
   stall          | "the kite is stalled"
   slack          | "the line is slack"
+  held           | "the kite is being held"
 }
 
 // Everything that the flyer chooses, apart from where the hand is.
 pub data Setup { trim: Trim = Trim {}, wind: Wind = :steady, lengths: Lengths = 20 }
 
-// `ticks_waited` is how long more lengths have been wanted without the reel turning.
+// `ticks_waited` is how long the reel has stood while more lengths were wanted, or while a held
+// kite had too many.
 pub type Flight {
   pub readonly air: Air,
   pub readonly runner: Runner = Runner(),
@@ -57,15 +67,16 @@ pub type Flight {
   pub readonly tail: Tail,
   pub readonly trim: Trim,
   pub readonly ticks: Int = 0,
+  pub readonly is_held: Bool = false,
   pub readonly is_down: Bool = false,
   ticks_since_notch: Size = 0,
   ticks_waited: Size = 0,
 }
-  claim if @is_down { @runner.pace == :stand }
+  claim if @is_down { @runner.pace == :stand and not @is_held }
 
 // A kite that has just been let go, a little to one side of the wind.
 pub fn Flight.new(setup: Setup) -> Flight {
-  claim result.line.in_air.size == setup.lengths and not result.is_down
+  claim result.line.in_air.size == setup.lengths and result.is_flying()
   claim identical(result.runner, Runner())
 
   step = Vector { x: -0.12, y: launch_elevation.sin(), z: launch_elevation.cos() } * 1.15
@@ -73,6 +84,24 @@ pub fn Flight.new(setup: Setup) -> Flight {
   bridle = Bridle(setup.trim.knot)
   var disk = Disk.pitched(Vector {}, launch_pitch)
   disk.position = line.knot().position - disk.arm_to(bridle.taut_knot())
+  Flight.rigged(setup, line, bridle, disk)
+}
+
+// A kite that a friend holds straight downwind, with the line laid out to it.
+pub fn Flight.held(setup: Setup) -> Flight {
+  claim result.line.in_air.size == setup.lengths and result.is_held
+  claim identical(result.runner, Runner())
+
+  bridle = Bridle(setup.trim.knot)
+  var disk = Disk.pitched(Vector { y: held_height }, held_pitch)
+  to_knot = disk.arm_to(bridle.taut_knot())
+  rise = (held_height + to_knot.y - resting_place.y) / F64(setup.lengths)
+  line = Line(setup.lengths, resting_place, Vector { y: rise, z: (1.0 - rise * rise).sqrt() })
+  disk.position.z = line.knot().position.z - to_knot.z
+  Flight { ..Flight.rigged(setup, line, bridle, disk), is_held: true }
+}
+
+fn Flight.rigged(setup: Setup, take line: Line, bridle: Bridle, disk: Disk) -> Flight {
   tail = Tail(setup.trim.tail, disk)
   Flight {
     air: Air(setup.wind),
@@ -87,6 +116,12 @@ pub fn Flight.new(setup: Setup) -> Flight {
 
 pub fn Flight.seconds(self) -> F64 { F64(@ticks) * tick }
 
+pub fn Flight.is_flying(self) -> Bool {
+  claim result == (not @is_held and not @is_down)
+
+  not (@is_held or @is_down)
+}
+
 pub fn Flight.airflow(self) -> Airflow {
   claim identical(result.passing, @air.wind_at(@disk.position) - @disk.velocity)
   claim identical(result.angle, sail.angle_to_paper(result.passing, @disk.back))
@@ -95,18 +130,20 @@ pub fn Flight.airflow(self) -> Airflow {
 }
 
 pub fn Flight.is_stalled(self) -> Bool {
-  claim result == (not @is_down and @airflow().angle.abs() > 28.0)
+  claim result == (@is_flying() and @airflow().angle.abs() > 28.0)
 
-  not @is_down and @airflow().is_stalled()
+  @is_flying() and @airflow().is_stalled()
 }
 
-// Why the line that's wanted isn't coming, if it has been waiting.
+// Why the reel isn't doing what's wanted, if it has been waiting.
 pub fn Flight.holdup(self) -> Holdup? {
   claim (result is none) == (@ticks_waited < 2 * 300)
-  claim if result is some(why) { (why == :stall) == @is_stalled() }
+  claim if result is some(why) {
+    (why == :stall) == @is_stalled() and (why == :held) == @is_held
+  }
 
   if @ticks_waited < patient_ticks { return none }
-  if @is_stalled() { :stall } else { :slack }
+  if @is_held { :held } else if @is_stalled() { :stall } else { :slack }
 }
 
 pub fn Flight.pull_of(self, leg: Leg) -> Pull {
@@ -136,13 +173,19 @@ pub fn Flight.choose_pace(edit self, pace: Pace) {
 pub fn Flight.advance(edit self, setup: Setup, reach: Reach) {
   claim @line.on_reel + @line.in_air.size == 40
   claim (@line.in_air.size - setup.lengths).abs() <= (old @line.in_air.size - setup.lengths).abs()
-  claim @is_down == (old @is_down or lowest_height(@disk) <= 0.0)
+  claim @is_down == (old @is_down or (not old @is_held and lowest_height(@disk) <= 0.0))
+
+  // A friend holds the kite still until it's pulled by more than 60 N, and the reel waits for that.
+  claim @is_held == (old @is_held and not (@line.pull_at_kite().tension > 60.0))
+  claim if old @is_held {
+    identical(@disk, old @disk) and not has_turned(old @line, @line)
+  }
 
   // A stalled kite is never given more line, which would drop it.
   claim if old @is_stalled() { @line.notches_in_air() <= old @line.notches_in_air() }
 
-  // One that isn't stalled, and pulls, gets a notch of the line that it lacks if it has had none
-  // in the last nine ticks.
+  // One that isn't stalled or held, and pulls, gets a notch of the line that it lacks if it has had
+  // none in the last nine ticks.
   claim @ticks_since_notch
     == if has_turned(old @line, @line) { 0 } else { old @ticks_since_notch + 1 }
   claim if is_due_a_notch(old self, setup.lengths) {
@@ -150,12 +193,10 @@ pub fn Flight.advance(edit self, setup: Setup, reach: Reach) {
   }
 
   // Line that's wanted either comes or is counted as waiting, and nothing else is.
+  spec in_air = old @line.in_air.size
+  spec is_wanting = if old @is_held { in_air != setup.lengths } else { in_air < setup.lengths }
   claim @ticks_waited
-    == if @line.in_air.size < setup.lengths and not has_turned(old @line, @line) {
-      old @ticks_waited + 1
-    } else {
-      0
-    }
+    == if is_wanting and not has_turned(old @line, @line) { old @ticks_waited + 1 } else { 0 }
 
   // The hand goes where it's told, and feels the kite only through its own end of the line.
   // That's the second length, if the first has just been wound in.
@@ -163,10 +204,12 @@ pub fn Flight.advance(edit self, setup: Setup, reach: Reach) {
     identical(@hand, hand.moved(old @hand, @runner.footing(), reach, end.pull.force))
   }
 
-  // The kite is moved by the air, the cords that are taut and its tail, and by nothing else.
+  // Once it's let go, the kite is moved by the air, the cords that are taut and its tail, and by
+  // nothing else.
   claim last Tail.advance(_, tied_to, _, _) returned from_tail
     and identical(tied_to, old @disk)
-    and identical(@disk, kite_after_tick(old self, @air, @bridle, setup.trim, from_tail))
+    and (old @is_held
+      or identical(@disk, kite_after_tick(old self, @air, @bridle, setup.trim, from_tail)))
 
   // The line moves once, and its end gets the opposite of what those cords give the kite.
   claim Line.advance.calls.size == 1
@@ -193,15 +236,20 @@ pub fn Flight.advance(edit self, setup: Setup, reach: Reach) {
   flutter = if @is_down { 0.0 } else { airflow.passing.length() }
   load.add(@tail.advance(@disk, flutter, @air), @disk.arm_to(tail_root))
   @line.advance(@hand, on_knot, @air)
-  @disk.advance(load)
-  @is_down = @is_down or lowest_height(@disk) <= 0.0
-  if @is_down { @runner.choose(:stand) }
+  if @is_held {
+    if @line.pull_at_kite().tension > release_pull { @is_held = false }
+  } else {
+    @disk.advance(load)
+    @is_down = @is_down or lowest_height(@disk) <= 0.0
+    if @is_down { @runner.choose(:stand) }
+  }
+
   @ticks += 1
 }
 
 fn Flight.follow(edit self, setup: Setup) {
   claim identical(@disk, old @disk) and identical(@line.knot(), old @line.knot())
-  claim @trim == setup.trim and @is_down == old @is_down
+  claim @trim == setup.trim and @is_down == old @is_down and @is_held == old @is_held
   claim identical(@hand, old @hand) and identical(@runner, old @runner)
   claim if old @is_stalled() { @line.notches_in_air() <= old @line.notches_in_air() }
 
@@ -209,7 +257,7 @@ fn Flight.follow(edit self, setup: Setup) {
   if not @holds_reel(setup) { @line.turn_reel(setup.lengths, @hand) }
   has_stood = @line.notches_in_air() == notches
   @ticks_since_notch = if has_stood { @ticks_since_notch + 1 } else { 0 }
-  @ticks_waited = if has_stood and @line.in_air.size < setup.lengths {
+  @ticks_waited = if has_stood and is_reel_wanted(@line.in_air.size, setup.lengths, @is_held) {
     @ticks_waited + 1
   } else {
     0
@@ -224,7 +272,13 @@ fn Flight.follow(edit self, setup: Setup) {
   @tail.trim_to(@trim.tail, @disk)
 }
 
+// Whether a reel that stands counts as waiting. Only a friend can hold up line that's coming in.
+pub fn is_reel_wanted(in_air: Int, asked: Lengths, is_held: Bool) -> Bool {
+  in_air < asked or (is_held and in_air > asked)
+}
+
 fn Flight.holds_reel(self, setup: Setup) -> Bool {
+  if @is_held { return true }
   if @is_stalled() and @line.in_air.size <= setup.lengths { return true }
   @ticks_since_notch + 1 < @reel_pace(setup)
 }
@@ -275,6 +329,7 @@ spec fn has_turned(before: Line, after: Line) -> Bool {
 spec fn is_due_a_notch(flight: Flight, wanted: Lengths) -> Bool {
   flight.line.in_air.size < wanted
     and not flight.is_stalled()
+    and not flight.is_held
     and flight.line.pull_at_hand().tension > 20.0
     and flight.ticks_since_notch >= 9
 }

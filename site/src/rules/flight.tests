@@ -332,3 +332,85 @@ test "once the kite is down, the flyer stands and can't be made to move" {
   fly(edit flight, 0.3, calm)
   expect flight.runner.pace == :stand and flight.runner.speed == 0
 }
+
+test "a friend holds the kite still, 3 m up and 60 degrees from level, on the chosen line" (
+  setup: Setup,
+) {
+  var flight = Flight.held(setup)
+  disk = flight.disk
+  expect disk.position.x == 0.0 and disk.position.y == 3.0
+  expect disk.nose.y.asin().to_degrees().is_near(60.0, 1e-9) and disk.nose.z < 0.0
+  expect (flight.line.knot().position - flight.hand.position).length()
+    .is_near(F64(setup.lengths), 1e-9)
+  expect disk.position.z > flight.line.knot().position.z > 9.0
+
+  fly(edit flight, 1.0, setup)
+  expect flight.disk == disk and flight.is_held and not flight.is_down and not flight.is_stalled()
+}
+
+test "a flyer who only waits is never let go, on any line, in any wind" {
+  set_time_limit(3m)
+  setup = Setup { lengths: each(10..=40), wind: each(Wind.all), trim: Trim { knot: each(-20, 20) } }
+  var flight = Flight.held(setup)
+  fly(edit flight, 8.0, setup)
+  expect flight.is_held
+}
+
+test "nor does a change of trim, line or wind make the friend let go" (
+  first: Setup,
+  changes: List<(Setup, Tenths)>,
+) {
+  set_time_limit(3m)
+  var flight = Flight.held(first)
+  for (setup, tenths) in changes {
+    fly(edit flight, 1.1 + F64(tenths) / 10.0, setup)
+    expect flight.is_held and flight.trim == setup.trim and flight.line.in_air.size == first.lengths
+  }
+}
+
+test "walking or running makes the friend let go, on the first pull of over 60 N" (setup: Setup) {
+  var flight = Flight.held(setup)
+  fly(edit flight, 3.0, setup)
+  flight.choose_pace(each(Pace.walk, Pace.run))
+  while flight.is_held {
+    expect flight.line.pull_at_kite().tension <= 60.0 and flight.seconds() < 7.0
+    flight.advance(setup, Reach())
+  }
+
+  expect flight.line.pull_at_kite().tension > 60.0 and flight.seconds() > 3.25
+}
+
+test "a tug makes the friend let go when it arrives, a quarter of a second later" {
+  var flight = Flight.held(Setup {})
+  fly(edit flight, 3.0, Setup {})
+  fly(edit flight, 0.2, Setup {}, Reach(pull: 1.0))
+  expect flight.is_held
+  fly(edit flight, 0.1, Setup {}, Reach(pull: 1.0))
+  expect flight.is_flying()
+}
+
+test "the reel waits for a held kite, in or out, and turns once it's let go" {
+  asked = Setup { lengths: each(19, 21) }
+  var flight = Flight.held(Setup {})
+  fly(edit flight, 2.0 - tick, asked)
+  expect flight.holdup() is none
+  fly(edit flight, tick, asked)
+  expect flight.holdup() == :held and flight.line.notches_in_air() == 20 * 150
+
+  flight.choose_pace(:run)
+  fly(edit flight, 6.0, asked)
+  expect flight.holdup() is none and flight.line.in_air.size == asked.lengths
+}
+
+test "no handling on the move makes the flight blow up" (
+  first: Setup,
+  moves: List<(Setup, Pace, Tenths, Tenths)>,
+) {
+  set_time_limit(3m)
+  var flight = each(Flight(first), Flight.held(first))
+  for (setup, pace, pull, step) in moves {
+    flight.choose_pace(pace)
+    fly(edit flight, 1.5, setup, Reach(pull: F64(pull) / 10.0, step: F64(step) / 10.0))
+    expect is_sound(flight)
+  }
+}

@@ -5,8 +5,8 @@ import ./flight { Flight, Holdup }
 // `newtons` is none for a leg that's slack.
 pub data LegReading { key leg: Leg, newtons: Int? }
 
-// Heights are in meters, pulls in newtons and the angle in degrees. A kite that's down is out of
-// the wind, and has no angle to it.
+// Heights are in meters, pulls in newtons and the angle in degrees. A kite that's held or down
+// isn't riding the air, and has no angle to it.
 pub data Reading {
   height: Int,
   angle: Int?,
@@ -23,10 +23,10 @@ pub fn Reading.of(flight: Flight) -> Reading {
   claim result.on_reel + result.in_air == 40
   claim result.in_air == flight.line.in_air.size
   claim result.holdup == flight.holdup()
-  claim result.is_stalled == (not flight.is_down and flight.airflow().is_stalled())
+  claim result.is_stalled == (flight.is_flying() and flight.airflow().is_stalled())
   claim match result.angle {
-    some(angle) => not flight.is_down and is_nearest(angle, flight.airflow().angle)
-    none => flight.is_down
+    some(angle) => flight.is_flying() and is_nearest(angle, flight.airflow().angle)
+    none => flight.is_held or flight.is_down
   }
 
   claim if flight.disk.position.y >= 0.0 { is_nearest(result.height, flight.disk.position.y) }
@@ -41,7 +41,7 @@ pub fn Reading.of(flight: Flight) -> Reading {
 
   Reading {
     height: max(rounded(flight.disk.position.y), 0),
-    angle: if flight.is_down { none } else { rounded(flight.airflow().angle) },
+    angle: if flight.is_flying() { rounded(flight.airflow().angle) } else { none },
     is_stalled: flight.is_stalled(),
     pull_at_hand: rounded(flight.line.pull_at_hand().tension),
     pull_at_kite: rounded(flight.line.pull_at_kite().tension),
