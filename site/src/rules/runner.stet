@@ -16,13 +16,14 @@ pub table Pace | label: Str | speed: Int | recovery: Int {
   run          | "Run"      | 300        | -1
 }
 
-// `gone` is the meters from where the flight began.
+// `gone` is the meters from where the flight began. `is_easing` is true while slowing from a run.
 pub type Runner {
   pub readonly pace: Pace = :stand,
   pub readonly speed: Int = 0,
   pub readonly breath: Int = full_breath,
   pub readonly is_out_of_breath: Bool = false,
   pub readonly gone: F64 = 0.0,
+  is_easing: Bool = false,
 }
   claim 0 <= @breath <= 100 * 60 and 0 <= @speed <= 5 * 60
   claim if @pace == :run { not @is_out_of_breath }
@@ -58,7 +59,22 @@ pub fn Runner.advance(edit self) {
   // So running never resumes by itself.
   claim @pace == if @breath == 0 { :walk } else { old @pace }
 
-  @speed += (@pace.speed - @speed).clamp(-1, 1)
+  // Speed goes toward the pace's, unless the flyer has yet to slow to a walk after easing off.
+  claim @speed
+    == if old @pace.speed < old @speed or (old @is_easing and old @speed > 90) {
+      old @speed - 1
+    } else {
+      min(old @speed + 1, old @pace.speed)
+    }
+
+  // Going faster than a walk is kept up only by spending breath, and can't be made to last.
+  claim if @speed > 90 and @speed >= old @speed { @breath == old @breath - 1 }
+  claim if old @speed > 90 { 0 <= sprint_left(self) < sprint_left(old self) }
+
+  // Breath comes back as soon as Run is let up. If Run could catch the flyer before they had
+  // slowed, drumming on the keys would keep up full speed for nothing.
+  @is_easing = @speed > Pace.walk.speed and (@is_easing or @pace != :run)
+  @speed += if @is_easing { -1 } else { (@pace.speed - @speed).clamp(-1, 1) }
   @gone += @meters_a_second() * tick
   @breath = min(@breath + @pace.recovery, full_breath)
   if @breath == 0 {
@@ -67,6 +83,12 @@ pub fn Runner.advance(edit self) {
   } else if @breath >= second_wind {
     @is_out_of_breath = false
   }
+}
+
+// The most ticks for which any presses could keep the flyer faster than a walk. Slowing from 5 m a
+// second to 1.5 takes 210.
+spec fn sprint_left(runner: Runner) -> Int {
+  if runner.is_easing { runner.speed - 90 } else { runner.breath + 210 }
 }
 
 pub fn Runner.meters_a_second(self) -> F64 { F64(@speed) / F64(sixtieths) }

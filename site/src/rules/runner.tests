@@ -38,3 +38,29 @@ test "twenty seconds of running end in a walk, and Run is refused until breath i
   runner.advance()
   expect runner.pace == pace and runner.can_take(:run) and runner.breath_figure() == 30
 }
+
+test "drumming on Run and a rest can't keep up a run for nothing" {
+  (rest, seconds) = each((Pace.walk, 0.1), (Pace.stand, 0.05), (Pace.walk, 0.4))
+  var runner = Runner()
+  go(edit runner, :run, 10.0)
+  for _ in 0..(60.0 / (seconds + max(seconds, 0.1))).round().to_int_clamped() {
+    go(edit runner, rest, seconds)
+    go(edit runner, :run, max(seconds, 0.1))
+  }
+
+  // These rhythms cost no breath. Two seconds each of walking and running average 3.25 m a second.
+  expect runner.breath_figure() == 50 and runner.gone - 47.5 < 3.25 * 60.0
+}
+
+test "Run takes hold again once the flyer has slowed to a walk, and at once from there" {
+  var runner = Runner()
+  go(edit runner, :run, 2.0)
+  go(edit runner, :walk, 0.2)
+  go(edit runner, :run, 0.5)
+  expect runner.meters_a_second() == 1.5
+  go(edit runner, :run, 0.7)
+  expect runner.meters_a_second() == 5.0
+  go(edit runner, :walk, 0.7)
+  go(edit runner, :run, 0.1)
+  expect runner.meters_a_second() == 2.0
+}
