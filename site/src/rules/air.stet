@@ -21,9 +21,9 @@ const puff_strength = 0.4
 const puff_seconds = 2.5
 const seconds_between_puffs = 7.0
 
-// `traveled` is the meters that the air has gone downwind.
+// `speed` is the wind's before any gust or puff. `traveled` is the meters that the air has gone downwind.
 pub type Air {
-  speed: F64,
+  pub readonly speed: F64,
   seconds: F64 = 0.0,
   last_puff: F64? = none,
   pub readonly aloft: Vector,

@@ -4,7 +4,8 @@ pub const gravity = Vector { y: -9.8 }
 
 // The flight moves on in ticks of this many seconds. They're short, so that a ripple in the line
 // takes several to cross one length.
-pub const tick = 1.0 / 300.0
+pub const tick = 1.0 / F64(ticks_a_second)
+pub const ticks_a_second = 300
 
 // The share of its speed that something lying in the grass keeps from one tick to the next.
 const grass_slide = 0.95

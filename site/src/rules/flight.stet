@@ -1,7 +1,7 @@
 // The whole flight, from the hand to the tip of the tail.
 import math { tau }
 import ./air { Air, Wind }
-import ./bead { Bead, tick }
+import ./bead { Bead, tick, ticks_a_second }
 import ./bridle { Bridle, Leg }
 import ./cord { Pull, is_taut }
 import ./disk { Disk, Load, radius }
@@ -67,6 +67,7 @@ pub type Flight {
   pub readonly tail: Tail,
   pub readonly trim: Trim,
   pub readonly ticks: Int = 0,
+  pub readonly ticks_aloft: Size = 0,
   pub readonly is_held: Bool = false,
   pub readonly is_down: Bool = false,
   ticks_since_notch: Size = 0,
@@ -77,7 +78,7 @@ pub type Flight {
 // A kite that has just been let go, a little to one side of the wind.
 pub fn Flight.new(setup: Setup) -> Flight {
   claim result.line.in_air.size == setup.lengths and result.is_flying()
-  claim identical(result.runner, Runner())
+  claim identical(result.runner, Runner()) and result.ticks_aloft == 0
 
   step = Vector { x: -0.12, y: launch_elevation.sin(), z: launch_elevation.cos() } * 1.15
   line = Line(setup.lengths, resting_place, step)
@@ -90,7 +91,7 @@ pub fn Flight.new(setup: Setup) -> Flight {
 // A kite that a friend holds straight downwind, with the line laid out to it.
 pub fn Flight.held(setup: Setup) -> Flight {
   claim result.line.in_air.size == setup.lengths and result.is_held
-  claim identical(result.runner, Runner())
+  claim identical(result.runner, Runner()) and result.ticks_aloft == 0
 
   bridle = Bridle(setup.trim.knot)
   var disk = Disk.pitched(Vector { y: held_height }, held_pitch)
@@ -115,6 +116,12 @@ fn Flight.rigged(setup: Setup, take line: Line, bridle: Bridle, disk: Disk) -> F
 }
 
 pub fn Flight.seconds(self) -> F64 { F64(@ticks) * tick }
+
+pub fn Flight.seconds_aloft(self) -> Int {
+  claim result * 300 <= @ticks_aloft < (result + 1) * 300
+
+  @ticks_aloft / ticks_a_second
+}
 
 pub fn Flight.is_flying(self) -> Bool {
   claim result == (not @is_held and not @is_down)
@@ -181,6 +188,9 @@ pub fn Flight.advance(edit self, setup: Setup, reach: Reach) {
     identical(@disk, old @disk) and not has_turned(old @line, @line)
   }
 
+  // A tick is aloft if the kite had been let go before it, and isn't down after it.
+  claim @ticks_aloft == old @ticks_aloft + if old @is_held or @is_down { 0 } else { 1 }
+
   // A stalled kite is never given more line, which would drop it.
   claim if old @is_stalled() { @line.notches_in_air() <= old @line.notches_in_air() }
 
@@ -241,7 +251,7 @@ pub fn Flight.advance(edit self, setup: Setup, reach: Reach) {
   } else {
     @disk.advance(load)
     @is_down = @is_down or lowest_height(@disk) <= 0.0
-    if @is_down { @runner.choose(:stand) }
+    if @is_down { @runner.choose(:stand) } else { @ticks_aloft += 1 }
   }
 
   @ticks += 1
@@ -251,6 +261,7 @@ fn Flight.follow(edit self, setup: Setup) {
   claim identical(@disk, old @disk) and identical(@line.knot(), old @line.knot())
   claim @trim == setup.trim and @is_down == old @is_down and @is_held == old @is_held
   claim identical(@hand, old @hand) and identical(@runner, old @runner)
+  claim @ticks_aloft == old @ticks_aloft
   claim if old @is_stalled() { @line.notches_in_air() <= old @line.notches_in_air() }
 
   notches = @line.notches_in_air()

@@ -1,7 +1,9 @@
-// A flight on the page's clock, with a memory of its last few seconds.
-import ./bead { tick }
+// A flight on the page's clock, with a memory of its last few seconds and of the afternoon's best.
+import ./air { Wind }
+import ./bead { tick, ticks_a_second }
 import ./flight { Flight, Setup }
 import ./hand { Reach }
+import ./runner { Pace }
 import ./vector { Vector }
 
 pub const samples_a_second = 30
@@ -21,15 +23,60 @@ pub data Sample {
 }
 
 // `history` has the oldest sample first. `spare_seconds` is what was too little for another tick.
+// `is_windless` says that this flight was launched by hand, and that only Still has been chosen
+// since.
 pub type Outing {
   pub readonly flight: Flight,
   pub readonly history: List<Sample>,
   spare_seconds: F64,
+  is_windless: Bool = false,
+  best_ticks: Size = 0,
 }
   claim @history.size <= most_samples
 
+  // The record never falls, and a flight that can add to it has no breeze left over from before.
+  claim every method { @best_ticks >= old @best_ticks }
+  claim if @is_windless {
+    @flight.air.speed == 0.0 and @flight.ticks_aloft <= @best_ticks
+  }
+
 pub fn Outing.new(setup: Setup) -> Outing {
   Outing { flight: Flight(setup), history: [], spare_seconds: 0.0 }
+}
+
+pub fn Outing.launch_again(edit self, setup: Setup) {
+  claim not @is_windless and @best_ticks == old @best_ticks
+
+  self = Outing { ..Outing(setup), best_ticks: @best_ticks }
+}
+
+pub fn Outing.launch_by_hand(edit self, setup: Setup) {
+  claim @is_windless == (setup.wind == :still) and @best_ticks == old @best_ticks
+  claim @flight.is_held and @flight.ticks_aloft == 0
+
+  @flight = Flight.held(setup)
+  @history.clear()
+  @spare_seconds = 0.0
+  @is_windless = setup.wind == :still
+}
+
+pub fn Outing.choose_pace(edit self, pace: Pace) { @flight.choose_pace(pace) }
+
+// Call this whenever a wind is chosen, since no tick will see one that comes and goes in a pause.
+pub fn Outing.note_wind(edit self, wind: Wind) {
+  claim identical(self, Outing { ..old self, is_windless: old @is_windless and wind == :still })
+
+  if wind != :still { @is_windless = false }
+}
+
+// In whole seconds.
+pub fn Outing.best_windless(self) -> Int? {
+  claim match result {
+    some(seconds) => @best_ticks > 0 and seconds * 300 <= @best_ticks < (seconds + 1) * 300
+    none => @best_ticks == 0
+  }
+
+  if @best_ticks > 0 { @best_ticks / ticks_a_second } else { none }
 }
 
 // Takes whole ticks only, so that the flight is the same at any frame rate.
@@ -37,9 +84,27 @@ pub fn Outing.advance_by(edit self, seconds: F64, setup: Setup, reach: Reach) {
   @spare_seconds += seconds.clamp(0.0, longest_frame)
   while @spare_seconds >= tick {
     @spare_seconds -= tick
-    @flight.advance(setup, reach)
+    @take_tick(setup, reach)
     if @flight.ticks % ticks_a_sample == 0 { @remember() }
   }
+}
+
+fn Outing.take_tick(edit self, setup: Setup, reach: Reach) {
+  claim @is_windless == (old @is_windless and setup.wind == :still)
+  claim @best_ticks
+    == if @is_windless { max(old @best_ticks, @flight.ticks_aloft) } else { old @best_ticks }
+
+  // The record gains a tick at a time, and never one that was held, down or in a breeze.
+  claim if @best_ticks != old @best_ticks {
+    @best_ticks == old @best_ticks + 1
+      and old @flight.is_flying()
+      and @flight.is_flying()
+      and @flight.air.speed == 0.0
+  }
+
+  @note_wind(setup.wind)
+  @flight.advance(setup, reach)
+  if @is_windless { @best_ticks = max(@best_ticks, @flight.ticks_aloft) }
 }
 
 fn Outing.remember(edit self) {
