@@ -1,7 +1,9 @@
 // Puts a name to how the kite is flying, from where it has lately been.
+import ./air { Wind }
 import ./outing { Outing, Sample }
 
 pub table Mood | label: Str          | advice: Str {
+  ready        | "Ready"             | "Walk or run, and your friend will let go. On a short line, a tug will do."
   launched     | "Up it goes"        | "It's finding the air."
   climbing     | "Climbing"          | "The air is getting under the paper."
   steady       | "Holding steady"    | "Tug it, or change the trim. A short line makes it livelier."
@@ -14,6 +16,14 @@ pub table Mood | label: Str          | advice: Str {
   down         | "Down in the grass" | "No harm done. Paper and bamboo bounce."
 }
 
+pub table advice_for(mood: Mood, wind: Wind) -> Str {
+  :ready   | :still => "Run, and your friend will let go."
+  :stalled | :still => "Too little air is passing it. Run, to make your own wind."
+  :sinking | :still => "Run, to make your own wind."
+  :down    | :still => "Launch by hand, and run to make your own wind."
+  _        | _      => mood.advice
+}
+
 // In meters: the widths of a sway and a swoop, and the rise in two seconds that counts as a climb.
 const sway_width = 3.5
 const swoop_width = 10.0
@@ -24,9 +34,11 @@ const nod_depth = 8.0
 
 pub fn Mood.of(outing: Outing) -> Mood {
   claim (result == :down) == outing.flight.is_down
+  claim (result == :ready) == outing.flight.is_held
 
   if outing.flight.is_down { return :down }
-  if outing.flight.seconds() < 2.0 { return :launched }
+  if outing.flight.is_held { return :ready }
+  if outing.flight.seconds_aloft() < 2 { return :launched }
   if is_mostly_stalled(outing.recent(1)) { return :stalled }
 
   width = spread(outing.recent(8).map(sample => sample.position.x))

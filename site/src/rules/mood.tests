@@ -145,3 +145,16 @@ test "in any breeze, a climber stays up however often it's reeled in short and l
   _ = moods(edit flown, 20, Setup { wind, lengths: 10 })
   expect not flown.flight.is_down
 }
+
+test "a held kite is ready however long it waits, and is on its way up once it's let go" {
+  var flown = Outing(Setup {})
+  flown.launch_by_hand(Setup {})
+  expect moods(edit flown, 20, Setup {}).all(mood => mood == :ready)
+  flown.choose_pace(:run)
+  expect moods(edit flown, 4, Setup {}) == [:launched, :launched, :climbing, :climbing]
+}
+
+test "only in still air does the advice for a kite in trouble point to running" {
+  mood = each(Mood.sinking, Mood.stalled, Mood.down)
+  expect Wind.all.filter(wind => advice_for(mood, wind).lower_ascii().contains("run")) == [:still]
+}
