@@ -1,6 +1,7 @@
 import ../rules/flight { Setup }
 import ../rules/hand { Reach }
-import ../rules/trim { Trim }
+import ../rules/runner { Pace }
+import ../rules/trim { Preset, Trim }
 
 test "higher is up, downwind is to the right, and further is smaller" {
   lens = Lens {
@@ -38,4 +39,40 @@ test "the flyer and the kite stay in the frame, on a wide screen or a tall one" 
       expect is_in_frame(camera.lens(frame), outing.flight.hand.position)
     }
   }
+}
+
+type Tenths = Int where 0 <= it <= 60
+
+test "they stay in the frame at any pace, after a launch by hand" (
+  setup: Setup,
+  paces: List<(Pace, Tenths)>,
+) {
+  set_time_limit(5m)
+  var outing = Outing(Setup {})
+  outing.launch_by_hand(setup)
+  var camera = Camera(outing)
+  for (pace, tenths) in [(Pace.run, Tenths(60))] + paces {
+    outing.choose_pace(pace)
+    for _ in 0..tenths {
+      outing.advance_by(0.1, setup, Reach())
+      camera.follow(outing, 0.1)
+      for frame in [Frame { width: 1200.0, height: 600.0 }, Frame { width: 390.0, height: 400.0 }] {
+        expect is_in_frame(camera.lens(frame), outing.flight.disk.position)
+        expect is_in_frame(camera.lens(frame), outing.flight.hand.position)
+      }
+    }
+  }
+}
+
+test "a path that trails away behind a runner doesn't shrink the view" {
+  frame = Frame { width: 390.0, height: 400.0 }
+  var outing = Outing(Setup {})
+  for _ in 0..200 { outing.advance_by(0.1, Setup {}, Reach()) }
+  standing = Camera(outing).lens(frame)
+
+  // Running in still air is much like standing in a steady wind.
+  outing.choose_pace(:run)
+  for _ in 0..190 { outing.advance_by(0.1, Setup { wind: :still }, Reach()) }
+  expect (outing.history[0].position - outing.flight.disk.position).length() > 50.0
+  expect Camera(outing).lens(frame).focal > 0.9 * standing.focal
 }

@@ -13,9 +13,10 @@ const ticks_a_sample = 10
 // A hidden tab gets no frames, so a gap that's longer than this many seconds is cut short.
 pub const longest_frame = 0.1
 
-// `pitch` is how far the nose is raised above level, in degrees.
+// `pitch` is how far the nose is raised above level, in degrees. `flyer` is where the flyer then was.
 pub data Sample {
   position: Vector,
+  flyer: Vector,
   pitch: F64,
   pull_at_hand: F64,
   pull_at_kite: F64,
@@ -118,6 +119,7 @@ fn Outing.remember(edit self) {
   if @history.size == most_samples { _ = @history.remove(0) }
   @history.push(Sample {
     position: @flight.disk.position,
+    flyer: @flight.runner.footing().position,
     pitch: @flight.disk.nose.y.clamp(-1.0, 1.0).asin().to_degrees(),
     pull_at_hand: @flight.line.pull_at_hand().tension,
     pull_at_kite: @flight.line.pull_at_kite().tension,
