@@ -9,6 +9,7 @@
   --rule: #e2d2b2;
   --indigo: #24467a;
   --vermilion: #c23a24;
+  --footing: 3.5rem;
   --font-heading: "Iowan Old Style", "Palatino Linotype", Palatino, Georgia, "Liberation Serif", serif;
 }
 
@@ -23,7 +24,7 @@ main {
 /* The field */
 
 .stage { grid-area: stage; position: relative; min-width: 0; min-height: 0; color: var(--paper) }
-.stage canvas { position: absolute; inset: 0; width: 100%; height: 100%; cursor: grab; touch-action: none }
+.stage canvas { position: absolute; inset: 0; width: 100%; height: calc(100% - var(--footing)); cursor: grab; touch-action: none }
 .stage canvas.held { cursor: grabbing }
 .stage header { position: absolute; top: 1.25rem; left: 1.5rem; max-width: 19rem; pointer-events: none; user-select: none }
 .stage h1 { margin: 0 0 0.35rem; font-size: 1.9rem; font-weight: 500; line-height: 1.1 }
@@ -36,6 +37,20 @@ main {
 .toolbar button:focus-visible { outline-color: var(--paper) }
 .toolbar button[aria-pressed="true"] { color: var(--ink); background: var(--paper) }
 .launch { position: absolute; top: 50%; left: 50%; translate: -50% -50%; padding: 0.7rem 1.4rem; height: auto; font-size: 1.1rem }
+
+/* The grass runs on below the picture, so that these controls can never cover the flyer or the kite. */
+.footing { position: absolute; inset: auto 0 0; display: flex; gap: 0.4rem 1.25rem; align-items: center; height: var(--footing); padding-inline: 1.5rem; background: linear-gradient(#5d8543, #3f6633 0.7rem, #35592d); user-select: none }
+.footing button { color: var(--paper); background: rgb(15 40 20 / 0.4); border-color: transparent; border-radius: 2rem; box-shadow: none; touch-action: manipulation }
+.footing button:hover:enabled { border-color: var(--paper) }
+.footing button:focus-visible { outline-color: var(--paper) }
+.footing button[aria-pressed="true"] { color: var(--ink); background: var(--paper) }
+.paces { display: flex; gap: 0.3rem }
+.breath { display: grid; grid-template-columns: 1fr auto; gap: 0.2rem; flex: 0 1 11rem; min-width: 7rem; font-size: 0.8rem; line-height: 1.2; font-variant-numeric: tabular-nums }
+.breath progress { grid-column: 1 / -1; width: 100%; height: 0.5rem; appearance: none; color: inherit; border: 0; border-radius: 1rem; overflow: hidden; background: rgb(15 40 20 / 0.5) }
+.breath progress::-webkit-progress-bar { background: none }
+.breath progress::-webkit-progress-value { background: currentColor }
+.breath progress::-moz-progress-bar { background: currentColor }
+.breath.spent { color: #ffd27a; font-weight: 600 }
 
 /* The gauges */
 
@@ -95,9 +110,10 @@ aside button[aria-pressed="true"] { color: var(--paper); background: var(--ink);
 
 /* On a narrow one the field stays in view, and the controls scroll under it. */
 @media (width < 56rem) {
-  html { scroll-padding-top: 56svh }
+  html { scroll-padding-top: calc(52svh + var(--footing)) }
   main { display: block; height: auto }
-  .stage { position: sticky; top: 0; z-index: 1; height: 54svh }
+  .stage { position: sticky; top: 0; z-index: 1; height: calc(50svh + var(--footing)) }
+  .footing { column-gap: 0.75rem; padding-inline: 1rem }
   .stage header { top: 0.8rem; left: 1rem; max-width: min(19rem, 40%) }
   .stage h1 { font-size: 1.4rem; margin-bottom: 0.25rem }
   .stage header p { font-size: 0.78rem; line-height: 1.3 }
@@ -111,5 +127,5 @@ aside button[aria-pressed="true"] { color: var(--paper); background: var(--ink);
 /* A phone on its side has no height to spare, so the field and the controls scroll together. */
 @media (width < 56rem) and (height < 30rem) {
   html { scroll-padding-top: 0 }
-  .stage { position: relative; height: 82svh }
+  .stage { position: relative; height: calc(82svh + var(--footing)) }
 }

@@ -1,5 +1,6 @@
 // The state of the page: what the flyer has chosen, and the flight that follows from it.
 import browser
+import widgets/shortcuts
 import ./paint/camera { Camera }
 import ./rules/air { Wind }
 import ./rules/flight { Flight, Setup }
@@ -8,21 +9,32 @@ import ./rules/line { fewest_in_air, total_lengths }
 import ./rules/mood { Mood }
 import ./rules/outing { Outing, longest_frame }
 import ./rules/reading { Reading }
+import ./rules/runner { Pace }
 import ./rules/trim { Trim, deepest_bow, longest_slide, longest_tail }
 
 const slow_motion = 0.25
+
+const pace_keys = Pace.all.flat_map(pace => ["", "shift+"].map(shift => {
+  shortcuts.Command { id: pace, label: pace.label, keys: "{shift}{pace.letter}" }
+}))
 
 pub var setup = Setup {}
 pub var outing = Outing(Setup {})
 pub var camera = Camera(Outing(Setup {}))
 pub var grip = Grip()
 pub var is_slow = false
+var pace_listener = shortcuts.Listener()
 
 // Someone who has asked for less motion starts the flight themselves.
 pub var is_paused = Window.matches_media("(prefers-reduced-motion: reduce)")
 
 // The pictures show the flight, which takes up a new trim only as it moves on.
 pub live is_trim_unseen = @is_paused and @setup.trim != @outing.flight.trim
+
+pub live pace = @outing.flight.runner.pace
+pub live offered_paces = Pace.all.filter(choice => @outing.flight.offers(choice))
+pub live breath = @outing.flight.runner.breath_figure()
+pub live is_out_of_breath = @outing.flight.runner.is_out_of_breath
 
 // These follow the flight a few times a second, since nobody can read what changes in every frame.
 pub var reading = Reading.of(Flight(Setup {}))
@@ -74,11 +86,20 @@ pub fn set_tail(ribbons: Int) { @setup.trim.tail = ribbons.clamp(0, longest_tail
 pub fn set_lengths(lengths: Int) { @setup.lengths = lengths.clamp(fewest_in_air, total_lengths) }
 pub fn set_wind(wind: Wind) { @setup.wind = wind }
 
+pub fn set_pace(chosen: Pace) {
+  if not @outing.flight.offers(chosen) { return }
+  @outing.choose_pace(chosen)
+  if chosen != :stand { @is_paused = false }
+}
+
 pub fn toggle_slow() { @is_slow = not @is_slow }
 pub fn toggle_paused() { @is_paused = not @is_paused }
 
 pub fn launch() {
-  @outing = Outing(@setup)
+  @outing.launch_again(@setup)
+
+  // The flyer is back where they began, and no frame may be drawn from where they had run to.
+  @camera.follow(@outing, 0.0)
   @is_paused = false
 }
 
@@ -101,7 +122,10 @@ pub fn cancel(event: PointerEvent) { @grip.cancel(event.id) }
 // A button that has the focus keeps Space for itself, and a slider keeps the arrows.
 pub fn press_key(event: KeyEvent) {
   if event.ctrl or event.alt or event.meta { return }
-  if event.key == " " and not is_focused("button") {
+  if @pace_listener.press(event, pace_keys) is some(chosen) {
+    // A key that's held down mustn't start a new run when breath comes back.
+    if not event.repeat { set_pace(chosen) }
+  } else if event.key == " " and not is_focused("button") {
     event.prevent_default()
     if not event.repeat { tug() }
   } else if arrow_of(event) is some(key) and not is_focused("input") {

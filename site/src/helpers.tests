@@ -36,6 +36,10 @@ pub fn figure_in(tab: BrowserTab, selector: Str) -> Int {
 
 pub fn mood_in(tab: BrowserTab) -> Text { text_of(tab, ".mood strong") }
 
+pub fn pace_in(tab: BrowserTab) -> Text { text_of(tab, ".paces [aria-pressed=true]") }
+
+pub fn is_paused(tab: BrowserTab) -> Bool { tab.attribute("Pause", "aria-pressed") == "true" }
+
 // A paused tab, and the same flight flown beside it, which says just what the tab should show.
 pub data Twin { tab: BrowserTab, setup: Setup, outing: Outing, camera: Camera }
 

@@ -2,6 +2,7 @@
 import browser
 import icons { Icon }
 import ./field
+import ./footing { Footing }
 import ./paint/pen { Pen, keep_painted }
 import ./paint/scene
 import ./sound
@@ -27,11 +28,13 @@ pub view Stage() {
       <h1>"Tugging a Round Kite"</h1>
       <p>"Tap the sky to tug. Drag down to pull, up to give slack, and sideways to step."</p>
       <p class="keys">"Or use " <kbd>"Space"</kbd> " and the arrow keys."</p>
+      <p class="keys"><kbd>"S"</kbd> " " <kbd>"W"</kbd> " " <kbd>"R"</kbd> " set the pace."</p>
     </header>
     <Toolbar/>
     if field.outing.flight.is_down {
       <button class="primary launch" on.click={field.launch()}>"Launch again"</button>
     }
+    <Footing/>
   </div>
 }
 
