@@ -51,6 +51,11 @@ main {
 .breath progress::-webkit-progress-value { background: currentColor }
 .breath progress::-moz-progress-bar { background: currentColor }
 .breath.spent { color: #ffd27a; font-weight: 600 }
+.times { display: flex; gap: 1rem; margin: 0 0 0 auto; white-space: nowrap }
+.times div { min-width: 2.75rem }
+.times dt { font-size: 0.8rem; line-height: 1.2; color: inherit }
+.times dd { margin: 0; font: 500 1.15rem/1.1 var(--font-heading); font-variant-numeric: lining-nums tabular-nums }
+.footing .by-hand { flex: none; color: var(--ink); background: #f2b134 }
 
 /* The gauges */
 
@@ -106,6 +111,14 @@ aside button[aria-pressed="true"] { color: var(--paper); background: var(--ink);
   .toolbar { flex-direction: column }
   .gauges { grid-template-columns: auto minmax(0, 1fr); row-gap: 0.25rem }
   .mood { grid-column: 1 / -1; height: 2.9rem }
+}
+
+/* Where the field is too narrow for them all, the times and the launch get a row of their own. */
+@media (width < 42rem), (56rem <= width < 64rem) {
+  :root { --footing: 5.75rem }
+  .footing { display: grid; grid-template-columns: auto minmax(0, 1fr); align-content: center }
+  .footing .by-hand { grid-area: 2 / 1 }
+  .times { margin: 0 }
 }
 
 /* On a narrow one the field stays in view, and the controls scroll under it. */

@@ -35,6 +35,8 @@ pub live pace = @outing.flight.runner.pace
 pub live offered_paces = Pace.all.filter(choice => @outing.flight.offers(choice))
 pub live breath = @outing.flight.runner.breath_figure()
 pub live is_out_of_breath = @outing.flight.runner.is_out_of_breath
+pub live seconds_aloft = @outing.flight.seconds_aloft()
+pub live best_windless = @outing.best_windless()
 
 // These follow the flight a few times a second, since nobody can read what changes in every frame.
 pub var reading = Reading.of(Flight(Setup {}))
@@ -63,7 +65,7 @@ task take_readings {
 }
 
 task judge_mood {
-  restart on @outing.flight.is_down
+  restart on @outing.flight.is_down, @outing.flight.is_held
 
   loop {
     @mood = Mood.of(@outing)
@@ -84,7 +86,11 @@ pub fn set_knot(knot: Int) { @setup.trim.knot = knot.clamp(-longest_slide, longe
 pub fn set_bow(bow: Int) { @setup.trim.bow = bow.clamp(0, deepest_bow) }
 pub fn set_tail(ribbons: Int) { @setup.trim.tail = ribbons.clamp(0, longest_tail) }
 pub fn set_lengths(lengths: Int) { @setup.lengths = lengths.clamp(fewest_in_air, total_lengths) }
-pub fn set_wind(wind: Wind) { @setup.wind = wind }
+
+pub fn set_wind(wind: Wind) {
+  @setup.wind = wind
+  @outing.note_wind(wind)
+}
 
 pub fn set_pace(chosen: Pace) {
   if not @outing.flight.offers(chosen) { return }
@@ -100,6 +106,16 @@ pub fn launch() {
 
   // The flyer is back where they began, and no frame may be drawn from where they had run to.
   @camera.follow(@outing, 0.0)
+  @is_paused = false
+}
+
+pub fn launch_by_hand() {
+  @outing.launch_by_hand(@setup)
+  @camera = Camera(@outing)
+  @reading = Reading.of(@outing.flight)
+
+  // What's left of a tug, as from before a pause, would pull the kite out of the friend's hands.
+  @grip = Grip()
   @is_paused = false
 }
 

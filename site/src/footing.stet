@@ -16,6 +16,16 @@ pub view Footing() {
       }
     </div>
     <Breath/>
+    <dl class="times">
+      <div><dt>"Aloft"</dt><dd id="aloft">"{field.seconds_aloft} s"</dd></div>
+      <div>
+        <dt>"Best windless"</dt>
+        <dd id="best">
+          if field.best_windless is some(seconds) { "{seconds} s" } else { "–" }
+        </dd>
+      </div>
+    </dl>
+    <button class="by-hand" on.click={field.launch_by_hand()}>"Launch by hand"</button>
   </div>
 }
 

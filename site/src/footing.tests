@@ -1,5 +1,5 @@
 import test_tabs { BrowserTab, becomes_true, css, wait }
-import ./helpers { figure_in, is_paused, open_field, pace_in, text_of }
+import ./helpers { figure_in, holdup_in, is_paused, mood_in, open_field, pace_in, text_of }
 
 with test_tabs
 
@@ -96,4 +96,144 @@ test "pace and breath stay in view on a phone, below the picture, and a laptop n
   for box in tab.bounding_boxes(css("main, button, input, canvas, .gauges")) {
     expect box.y >= 0.0 and box.y + box.height <= 800.0 and box.x + box.width <= 1280.0
   }
+}
+
+// A tab whose kite has been in the friend's hands for three seconds.
+fn open_ready(wind: Str, preset: Str = "Climber") -> BrowserTab {
+  tab = open_field()
+  tab.click(preset)
+  tab.click(wind)
+  tab.click("Launch by hand")
+  wait(3s)
+  tab
+}
+
+fn times_in(tab: BrowserTab) -> List<Text> { tab.texts(css(".times dd")) }
+fn advice_in(tab: BrowserTab) -> Text { text_of(tab, ".mood span") }
+
+test "a held kite waits, and so does its reel, until it's launched by hand on the new line" {
+  set_time_limit(2m)
+  tab = open_ready("Still")
+  wait(17s)
+  expect mood_in(tab) == "Ready" and advice_in(tab) == "Run, and your friend will let go."
+  expect text_of(tab, "#height") == "3 m" and times_in(tab) == ["0 s", "–"]
+
+  lengths = each(30, 12)
+  tab.type("Line to let out", "{lengths}")
+  wait(1800ms)
+  expect holdup_in(tab) == ""
+  wait(1200ms)
+  expect text_of(tab, "#lengths") == "20 in the air + 20 on the reel = 40"
+  expect holdup_in(tab) == "Waiting: the kite is being held"
+
+  tab.click("Launch by hand")
+  for _ in 0..2 {
+    expect figure_in(tab, "#lengths") == lengths
+      and holdup_in(tab) == ""
+      and mood_in(tab) == "Ready"
+    wait(3s)
+  }
+}
+
+test "a run lifts the kite until breath gives out, and a walk alone doesn't beat that" {
+  set_time_limit(3m)
+  tab = open_ready("Still")
+  tab.click("Run")
+  wait(300ms)
+  expect mood_in(tab) == "Ready"
+  wait(1700ms)
+  expect mood_in(tab) == "Up it goes"
+  wait(8s)
+  expect breath_in(tab) == 50 and tab.attribute(css("progress"), "value") == "50"
+  expect figure_in(tab, "#height") > 15 and times_in(tab) == ["9 s", "9 s"]
+
+  wait(9900ms)
+  expect pace_in(tab) == "Run" and not tab.is_visible("Out of breath")
+  wait(200ms)
+  expect pace_in(tab) == "Walk" and tab.is_visible("Out of breath")
+  wait(4900ms)
+  tab.press("r")
+  expect pace_in(tab) == "Walk" and tab.is_disabled("Run")
+  wait(1100ms)
+  expect pace_in(tab) == "Walk"
+    and not tab.is_disabled("Run")
+    and not tab.is_visible("Out of breath")
+
+  expect becomes_true(23s, () => mood_in(tab) == "Down in the grass")
+  best = text_of(tab, "#aloft")
+  wait(3s)
+  expect pace_in(tab) == "Stand" and times_in(tab) == [best, best] and figure_in(tab, "#best") > 30
+  expect advice_in(tab) == "Launch by hand, and run to make your own wind."
+
+  tab.click("Launch by hand")
+  wait(3s)
+  expect mood_in(tab) == "Ready" and times_in(tab) == ["0 s", best]
+  tab.click("Walk")
+  expect becomes_true(10s, () => mood_in(tab) == "Down in the grass")
+  expect text_of(tab, "#best") == best
+}
+
+test "a nodder sets a record by turns of walking and running, until a breeze is chosen in a pause" {
+  set_time_limit(5m)
+  tab = open_ready("Still", preset: "Nodder")
+  tab.press("r")
+  wait(10s)
+  for _ in 0..30 {
+    for (key, breath) in [("w", 60), ("r", 50)] {
+      tab.press(key)
+      wait(2s)
+      expect breath_in(tab) == breath
+    }
+  }
+
+  expect times_in(tab) == ["129 s", "129 s"]
+  for button in ["Pause", "Light", "Still", "Pause"] { tab.click(button) }
+  wait(3s)
+  expect times_in(tab) == ["132 s", "129 s"]
+}
+
+test "a tug launches it in a breeze, and neither that flight nor Launch again is windless" {
+  set_time_limit(3m)
+  tab = open_ready("Steady")
+  expect tab.count(css("#angle.stalled")) == 0
+  tab.click("Tug")
+  wait(200ms)
+  expect mood_in(tab) == "Ready"
+  wait(200ms)
+  expect mood_in(tab) == "Up it goes"
+  wait(20s)
+  expect figure_in(tab, "#height") > 15 and times_in(tab) == ["20 s", "–"]
+
+  tab.click("Still")
+  expect becomes_true(40s, () => tab.is_visible("Launch again"))
+  tab.click("Launch again")
+  tab.click("Run")
+  expect times_in(tab) == ["0 s", "–"]
+  wait(5500ms)
+  expect times_in(tab) == ["5 s", "–"]
+}
+
+test "breath and the times go by the flight's clock, in Slow and in a pause" {
+  set_time_limit(2m)
+  tab = open_ready("Still")
+  tab.click("Slow")
+  tab.click("Run")
+  wait(8s)
+  expect breath_in(tab) == 90 and times_in(tab) == ["1 s", "1 s"]
+  tab.click("Pause")
+  wait(10s)
+  expect breath_in(tab) == 90 and times_in(tab) == ["1 s", "1 s"]
+  for button in ["Pause", "Slow", "Stand"] { tab.click(button) }
+  wait(1s)
+  expect breath_in(tab) == 100
+}
+
+test "Launch by hand ends a pause, a run and a tug that was under way" {
+  tab = open_field()
+  tab.click("Run")
+  wait(2s)
+  for button in ["Tug", "Pause", "Launch by hand"] { tab.click(button) }
+  expect not is_paused(tab) and pace_in(tab) == "Stand" and breath_in(tab) == 100
+  wait(3s)
+  expect mood_in(tab) == "Ready"
 }

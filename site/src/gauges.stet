@@ -3,6 +3,7 @@ import browser
 import ./field
 import ./paint/chart
 import ./paint/pen { keep_painted }
+import ./rules/mood { advice_for }
 
 pub view Gauges() {
   reading = field.reading
@@ -10,7 +11,7 @@ pub view Gauges() {
   <section class="gauges" aria-label="How it's flying">
     <div class="mood" role="status">
       <strong>{field.mood.label}</strong>
-      <span>{field.mood.advice}</span>
+      <span>{advice_for(field.mood, field.setup.wind)}</span>
     </div>
     <dl>
       <div><dt>"Height"</dt><dd id="height">"{reading.height} m"</dd></div>

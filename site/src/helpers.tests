@@ -36,6 +36,8 @@ pub fn figure_in(tab: BrowserTab, selector: Str) -> Int {
 
 pub fn mood_in(tab: BrowserTab) -> Text { text_of(tab, ".mood strong") }
 
+pub fn holdup_in(tab: BrowserTab) -> Text { tab.texts(css("#holdup")).join("") }
+
 pub fn pace_in(tab: BrowserTab) -> Text { text_of(tab, ".paces [aria-pressed=true]") }
 
 pub fn is_paused(tab: BrowserTab) -> Bool { tab.attribute("Pause", "aria-pressed") == "true" }

@@ -2,6 +2,7 @@
 import ./bridle_view { BridleView }
 import ./field
 import ./rules/air { Wind }
+import ./rules/flight { is_reel_wanted }
 import ./rules/line { fewest_in_air, total_lengths }
 import ./rules/trim {
   Preset, deepest_bow, describe_bow, describe_knot, describe_tail, longest_slide, longest_tail,
@@ -77,7 +78,7 @@ view Reel() {
     </p>
     <p id="holdup" role="status">
       // A paused flight hasn't heard that no more is wanted, so this asks the slider too.
-      if reading.holdup is some(holdup) and field.setup.lengths > reading.in_air {
+      if reading.holdup is some(holdup) and is_reel_wanted(reading.in_air, field.setup.lengths, holdup == :held) {
         "Waiting: {holdup.words}"
       }
     </p>

@@ -1,5 +1,5 @@
 import test_tabs { BrowserTab, becomes_true, css, wait }
-import ./helpers { figure_in, mood_in, open_field, open_steady, text_of }
+import ./helpers { figure_in, holdup_in, mood_in, open_field, open_steady, text_of }
 
 with test_tabs
 
@@ -44,8 +44,6 @@ test "the reel takes time, and its two counts make forty on the way out and in" 
 
   expect counts.size >= 10
 }
-
-fn holdup_in(tab: BrowserTab) -> Text { tab.texts(css("#holdup")).join("") }
 
 test "a soarer is given all the line that's asked for, and then nothing is waiting" {
   set_time_limit(5m)
