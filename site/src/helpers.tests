@@ -3,6 +3,7 @@ import ./paint/camera { Camera, Frame, Lens, Point }
 import ./rules/flight { Setup }
 import ./rules/hand { Reach }
 import ./rules/outing { Outing }
+import ./rules/runner { Pace }
 import ./rules/trim { Trim }
 
 // In its first five seconds this kite gets the air on its back, slackens each cord, and stalls.
@@ -74,6 +75,18 @@ pub fn Twin.fly(edit self, frames: Int, reach: Reach = Reach()) {
     @outing.advance_by(0.1, @setup, reach)
     @camera.follow(@outing, 0.1)
   }
+}
+
+pub fn Twin.launch_by_hand(edit self) {
+  @tab.click("Launch by hand")
+  @outing.launch_by_hand(@setup)
+  @camera = Camera(@outing)
+}
+
+pub fn Twin.go(edit self, pace: Pace, frames: Int) {
+  @tab.click(pace.label)
+  @outing.choose_pace(pace)
+  @fly(frames)
 }
 
 pub fn Twin.frame(self, canvas: Str) -> Frame {

@@ -78,7 +78,8 @@ view Reel() {
     </p>
     <p id="holdup" role="status">
       // A paused flight hasn't heard that no more is wanted, so this asks the slider too.
-      if reading.holdup is some(holdup) and is_reel_wanted(reading.in_air, field.setup.lengths, holdup == :held) {
+      if reading.holdup is some(holdup)
+          and is_reel_wanted(reading.in_air, field.setup.lengths, holdup == :held) {
         "Waiting: {holdup.words}"
       }
     </p>

@@ -6,6 +6,7 @@ import ./rules/bridle { Leg }
 import ./rules/flight { Setup }
 import ./rules/hand { Reach }
 import ./rules/outing { Outing }
+import ./rules/runner { Pace }
 import ./rules/trim { Preset }
 import ./rules/vector { Vector }
 
@@ -139,4 +140,81 @@ test "the flyer steps aside while an arrow is held, and back when it's let go or
   wait(600ms)
   (_, later) = flown_like(tab, Setup {}, 4)
   expect has_near(tab, later.project(Vector { x: -0.25, y: 1.1, z: -0.3 }), color => is_ink(color))
+}
+
+fn is_plum(color: TestColor) -> Bool { color.r > color.g + 50 and color.b > color.g + 30 }
+
+// Whether the friend's coat shows beside the place where the kite was held.
+fn shows_friend(twin: Twin) -> Bool {
+  held_at = twin.outing.flight.held_at else panic("it was launched by hand")
+  coat = Vector { x: held_at.x + 1.7, y: 1.1, z: held_at.z + 1.3 }
+  has_near(twin.tab, twin.lens().project(coat), color => is_plum(color))
+}
+
+// The darker pixels along a row of the picture, as their distances from `start`.
+fn marks_along(twin: Twin, start: Point, length: Int, darkest_green: Int) -> List<Int> {
+  var marks = List<Int>()
+  for offset in 0..length by 2 {
+    color = twin.color_at("#sky", start + Point { x: F64(offset), y: 0.0 })
+    if color.g < darkest_green { marks.push(offset) }
+  }
+
+  marks
+}
+
+fn legs_in(twin: Twin) -> List<Int> {
+  hand = twin.outing.flight.hand.position
+  shins = twin.lens().project(Vector { x: hand.x - 0.25, y: 0.4, z: hand.z - 0.45 })
+  marks_along(twin, shins - Point { x: 30.0, y: 0.0 }, 60, 60)
+}
+
+test "the friend is drawn with the kite and then left behind, by legs that swing only on the move" {
+  set_time_limit(2m)
+  var twin = Twin(Setup { wind: :still })
+  twin.launch_by_hand()
+  twin.fly(80)
+  expect shows_friend(twin)
+  standing = legs_in(twin)
+  twin.fly(3)
+  expect not standing.is_empty() and legs_in(twin) == standing
+
+  twin.go(:run, 50)
+  expect shows_friend(twin)
+  for pace in [Pace.run, Pace.walk] {
+    var widths = List<Int>()
+    for _ in 0..8 {
+      twin.go(pace, 2)
+      legs = legs_in(twin)
+      widths.push(legs[legs.size - 1] - legs[0])
+    }
+
+    expect widths.any(width => width <= 10) and widths.any(width => width >= 18)
+  }
+}
+
+test "after two minutes on the move, the flyer and the kite are in view over grass that streams by" {
+  set_time_limit(5m)
+  var twin = Twin(Setup { wind: :still, trim: Preset.nodder.trim })
+  twin.tab.resize(390, 800)
+  twin.launch_by_hand()
+  twin.fly(30)
+  twin.go(:run, 100)
+  for _ in 0..30 {
+    twin.go(:walk, 20)
+    twin.go(:run, 20)
+  }
+
+  (flight, lens) = (twin.outing.flight, twin.lens())
+  expect flight.is_flying() and flight.runner.gone > 400.0
+
+  // At this size the spars darken all of the painted sun.
+  expect has_near(twin.tab, lens.project(flight.disk.position), color => color.r / 2 > color.g)
+  coat = flight.runner.footing().position + Vector { x: -0.25, y: 1.1, z: -0.3 }
+  expect has_near(twin.tab, lens.project(coat), color => is_ink(color))
+
+  // This row is left of the flyer. Bare ground there is paler than 170.
+  row = Point { x: 0.0, y: lens.horizon + 16.0 }
+  tufts = marks_along(twin, row, 90, 160)
+  twin.fly(3)
+  expect 0 < tufts.size < 30 and marks_along(twin, row, 90, 160) != tufts
 }

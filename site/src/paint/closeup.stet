@@ -27,9 +27,15 @@ fn Profile.new(frame: Frame, degrees: F64) -> Profile {
   Profile { pivot, scale, tilt: degrees.to_radians() }
 }
 
+// A held kite may have no air passing it, so it's shown as it's held.
+fn tilt_of(flight: Flight) -> F64 {
+  if flight.is_held { return flight.disk.nose.y.asin().to_degrees() }
+  if flight.is_down { 0.0 } else { flight.airflow().angle }
+}
+
 // The usual view, which backs away and slides just enough to hold the paper and the knot.
 fn Profile.of(frame: Frame, flight: Flight) -> Profile {
-  usual = Profile(frame, if flight.is_down { 0.0 } else { flight.airflow().angle })
+  usual = Profile(frame, tilt_of(flight))
   points = kite.bowed_rim(F64(flight.trim.bow) / 100.0).map(point => usual.project(point))
 
   // These are the corners of a box round the kite, measured from the pivot.
@@ -63,7 +69,7 @@ fn Profile.project(self, point: Vector) -> Point {
 pub fn paint(pen: Pen, flight: Flight) {
   profile = Profile.of(pen.frame, flight)
   pen.wash(0.0, pen.frame.height, ["#9cc4d2", "#d5e2d4"])
-  if not flight.is_down {
+  if flight.is_flying() {
     streamlines.paint(
       pen,
       flight,

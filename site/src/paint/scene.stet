@@ -18,6 +18,7 @@ pub fn paint(pen: Pen, lens: Lens, outing: Outing, drag: Drag?) {
   landscape.paint(pen, lens, flight.air)
   shadow(pen, lens, flight.disk.position)
   traces.path(pen, lens, outing)
+  flyer.paint_friend(pen, lens, flight)
   tail(pen, lens, flight)
   disk(pen, lens, flight)
   bridle(pen, lens, flight)

@@ -21,7 +21,8 @@ const puff_strength = 0.4
 const puff_seconds = 2.5
 const seconds_between_puffs = 7.0
 
-// `speed` is the wind's before any gust or puff. `traveled` is the meters that the air has gone downwind.
+// `speed` is the wind's before any gust or puff. `traveled` is the meters that the air has gone
+// downwind.
 pub type Air {
   pub readonly speed: F64,
   seconds: F64 = 0.0,

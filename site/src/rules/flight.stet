@@ -55,8 +55,8 @@ pub table Holdup | words: Str {
 // Everything that the flyer chooses, apart from where the hand is.
 pub data Setup { trim: Trim = Trim {}, wind: Wind = :steady, lengths: Lengths = 20 }
 
-// `ticks_waited` is how long the reel has stood while more lengths were wanted, or while a held
-// kite had too many.
+// `held_at` is where a friend held the kite, if one did. `ticks_waited` is how long the reel has
+// stood while more lengths were wanted, or while a held kite had too many.
 pub type Flight {
   pub readonly air: Air,
   pub readonly runner: Runner = Runner(),
@@ -68,6 +68,7 @@ pub type Flight {
   pub readonly trim: Trim,
   pub readonly ticks: Int = 0,
   pub readonly ticks_aloft: Size = 0,
+  pub readonly held_at: Vector? = none,
   pub readonly is_held: Bool = false,
   pub readonly is_down: Bool = false,
   ticks_since_notch: Size = 0,
@@ -99,7 +100,7 @@ pub fn Flight.held(setup: Setup) -> Flight {
   rise = (held_height + to_knot.y - resting_place.y) / F64(setup.lengths)
   line = Line(setup.lengths, resting_place, Vector { y: rise, z: (1.0 - rise * rise).sqrt() })
   disk.position.z = line.knot().position.z - to_knot.z
-  Flight { ..Flight.rigged(setup, line, bridle, disk), is_held: true }
+  Flight { ..Flight.rigged(setup, line, bridle, disk), held_at: disk.position, is_held: true }
 }
 
 fn Flight.rigged(setup: Setup, take line: Line, bridle: Bridle, disk: Disk) -> Flight {

@@ -13,7 +13,8 @@ const ticks_a_sample = 10
 // A hidden tab gets no frames, so a gap that's longer than this many seconds is cut short.
 pub const longest_frame = 0.1
 
-// `pitch` is how far the nose is raised above level, in degrees. `flyer` is where the flyer then was.
+// `pitch` is how far the nose is raised above level, in degrees. `flyer` is where the flyer then
+// was.
 pub data Sample {
   position: Vector,
   flyer: Vector,

@@ -11,9 +11,9 @@ const second_wind = 30 * sixtieths
 
 // `speed` is in sixtieths of a meter a second, and `recovery` in sixtieths of breath for each tick.
 pub table Pace | label: Str | letter: Str | speed: Int | recovery: Int {
-  stand        | "Stand"    | "s" | 0          | 2
-  walk         | "Walk"     | "w" | 90         | 1
-  run          | "Run"      | "r" | 300        | -1
+  stand        | "Stand"    | "s"         | 0          | 2
+  walk         | "Walk"     | "w"         | 90         | 1
+  run          | "Run"      | "r"         | 300        | -1
 }
 
 // `gone` is the meters from where the flight began. `is_easing` is true while slowing from a run.
