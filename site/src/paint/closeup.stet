@@ -5,11 +5,12 @@ import ../rules/bridle { Leg, middle_mark }
 import ../rules/disk
 import ../rules/flight { Flight, Setup }
 import ../rules/hand { Reach }
+import ../rules/runner { Pace }
 import ../rules/tail { tail_root }
 import ../rules/vector { Vector }
 import ./camera { Frame, Point }
 import ./kite
-import ./pen { Pen, gold, ink }
+import ./pen { Pen, gold, ink, scatter }
 import ./streamlines
 
 // The picture is usually this many meters tall.
@@ -68,7 +69,12 @@ fn Profile.project(self, point: Vector) -> Point {
 
 pub fn paint(pen: Pen, flight: Flight) {
   profile = Profile.of(pen.frame, flight)
-  pen.wash(0.0, pen.frame.height, ["#9cc4d2", "#d5e2d4"])
+  if flight.is_down {
+    grass(pen, profile)
+  } else {
+    pen.wash(0.0, pen.frame.height, ["#9cc4d2", "#d5e2d4"])
+  }
+
   if flight.is_flying() {
     streamlines.paint(
       pen,
@@ -86,6 +92,22 @@ pub fn paint(pen: Pen, flight: Flight) {
     point => profile.project(point),
   )
   rigging(pen, profile, flight)
+}
+
+// A kite that's down lies on its shadow, with grass all round it.
+fn grass(pen: Pen, profile: Profile) {
+  pen.wash(0.0, pen.frame.height, ["#a9b85c", "#93a84f", "#729649"])
+  for i in 0..70 {
+    root = Point { x: pen.frame.width * scatter(i, 1), y: pen.frame.height * scatter(i, 2) }
+    height = 5.0 + 7.0 * scatter(i, 2)
+    for blade in [-1.0, 0.0, 1.0] {
+      tip = Point { x: 0.45 * blade, y: 0.25 * blade.abs() - 1.0 } * height
+      pen.stroke([root, root + tip], "rgb(52 94 52 / 0.5)", 1.0)
+    }
+  }
+
+  shadow = kite.bowed_rim(0.0).map(point => profile.project(point - Vector { z: 0.12 }))
+  pen.fill(shadow, "rgb(30 55 40 / 0.35)")
 }
 
 fn rigging(pen: Pen, profile: Profile, flight: Flight) {
@@ -129,7 +151,8 @@ test "however the kite is handled, all of its paper and its knot are in the pict
   first: Setup,
   moves: List<(Setup, Tenths, Tenths)>,
 ) {
-  var flight = Flight(first)
+  var flight = each(Flight(first), Flight.held(first))
+  flight.choose_pace(each(Pace.stand, Pace.run))
   for (setup, pull, step) in moves {
     for _ in 0..200 {
       flight.advance(setup, Reach(pull: F64(pull) / 10.0, step: F64(step) / 10.0))

@@ -85,3 +85,24 @@ test "a kite with the air on its back isn't cut off by the top of the close-up" 
     expect color.r < color.b + 20
   }
 }
+
+// Whether the picture is green, and not blue, on all four sides of the paper.
+fn shows_grass(twin: Twin) -> Bool {
+  sides = [(150.0, 3.0), (3.0, 50.0), (290.0, 50.0), (150.0, 150.0)]
+  sides.all(((x, y)) => {
+    color = twin.color_at("#bridle", Point { x, y })
+    color.g > color.r and color.g > color.b + 30
+  })
+}
+
+test "a kite that's down lies on grass, and one that's held or flying doesn't" {
+  set_time_limit(2m)
+  var twin = Twin(Setup { wind: :still })
+  twin.launch_by_hand()
+  twin.fly(30)
+  expect not shows_grass(twin) and profile_of(twin).tilt.to_degrees().is_near(60.0, 1e-9)
+  twin.go(:walk, 20)
+  expect twin.outing.flight.is_flying() and not shows_grass(twin)
+  twin.fly(50)
+  expect twin.outing.flight.is_down and shows_grass(twin)
+}
