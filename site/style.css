@@ -121,6 +121,11 @@ aside button[aria-pressed="true"] { color: var(--paper); background: var(--ink);
   .times { margin: 0 }
 }
 
+@media (width < 24rem) {
+  .paces button { padding-inline: 0.5rem }
+  .times { gap: 0.4rem }
+}
+
 /* On a narrow one the field stays in view, and the controls scroll under it. */
 @media (width < 56rem) {
   html { scroll-padding-top: calc(52svh + var(--footing)) }

@@ -156,11 +156,15 @@ test "the hum is off until it's asked for, and can be turned off again" {
 
 test "the page fits a phone, a tablet and a small laptop" {
   tab = open_field()
-  for (width, height) in [(340, 640), (390, 800), (844, 390), (900, 700), (1160, 650)] {
+  for (width, height) in [
+    (340, 640), (390, 800), (672, 800), (844, 390), (900, 700), (1024, 700), (1160, 650),
+  ] {
     tab.resize(width, height)
     wait(200ms)
     expect not tab.overflows_horizontally(css("html"))
     expect not tab.overflows_horizontally(css(".gauges"))
+    expect not tab.overflows_horizontally(css(".times"))
+    expect not tab.overflows_horizontally(css(".footing"))
     expect not tab.bounding_box(css("header")).overlaps(tab.bounding_box(css(".toolbar")))
     expect tab.bounding_box(css("#sky")).height > 300.0
   }

@@ -81,7 +81,9 @@ pub fn paint_friend(pen: Pen, lens: Lens, flight: Flight) {
   for side in [-1.0, 1.0] {
     hand = if flight.is_held {
       angle = 0.7 + 0.2 * side
-      lens.project(flight.disk.bead_at(Vector { x: angle.sin(), y: -angle.cos() } * radius).position)
+      lens.project(
+        flight.disk.bead_at(Vector { x: angle.sin(), y: -angle.cos() } * radius).position
+      )
     } else {
       figure.at(side * (0.4 + 0.12 * (6.0 * flight.seconds()).sin()), 1.9)
     }
