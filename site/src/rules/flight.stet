@@ -173,6 +173,7 @@ pub fn Flight.offers(self, pace: Pace) -> Bool {
 pub fn Flight.choose_pace(edit self, pace: Pace) {
   claim @runner.pace == if old @offers(pace) { pace } else { old @runner.pace }
   claim identical(self, Flight { ..old self, runner: @runner })
+  claim @runner.breath == old @runner.breath and @runner.speed == old @runner.speed
 
   if @offers(pace) { @runner.choose(pace) }
 }
@@ -208,6 +209,13 @@ pub fn Flight.advance(edit self, setup: Setup, reach: Reach) {
   spec is_wanting = if old @is_held { in_air != setup.lengths } else { in_air < setup.lengths }
   claim @ticks_waited
     == if is_wanting and not has_turned(old @line, @line) { old @ticks_waited + 1 } else { 0 }
+
+  // The wind follows from the setup alone, whatever the flyer does, and still air stays still.
+  claim identical(@air, air_after_tick(old @air, old @trim, setup))
+  claim if old @air.speed == 0.0 and setup.wind == :still { @air.speed == 0.0 }
+
+  // Each tick of the flight is one tick of running and breathing.
+  claim identical(@runner, runner_after_tick(old @runner, @is_down))
 
   // The hand goes where it's told, and feels the kite only through its own end of the line.
   // That's the second length, if the first has just been wound in.
@@ -263,6 +271,7 @@ fn Flight.follow(edit self, setup: Setup) {
   claim @trim == setup.trim and @is_down == old @is_down and @is_held == old @is_held
   claim identical(@hand, old @hand) and identical(@runner, old @runner)
   claim @ticks_aloft == old @ticks_aloft
+  claim identical(@air, air_after_tick(old @air, old @trim, setup))
   claim if old @is_stalled() { @line.notches_in_air() <= old @line.notches_in_air() }
 
   notches = @line.notches_in_air()
@@ -344,6 +353,20 @@ spec fn is_due_a_notch(flight: Flight, wanted: Lengths) -> Bool {
     and not flight.is_held
     and flight.line.pull_at_hand().tension > 20.0
     and flight.ticks_since_notch >= 9
+}
+
+spec fn air_after_tick(before: Air, trim: Trim, setup: Setup) -> Air {
+  var after = before
+  if setup.trim != trim { after.start_puff() }
+  after.advance(setup.wind)
+  after
+}
+
+spec fn runner_after_tick(before: Runner, is_down: Bool) -> Runner {
+  var after = before
+  after.advance()
+  if is_down { after.choose(:stand) }
+  after
 }
 
 // What one leg gives the kite, which is nothing unless it's taut.
