@@ -3,7 +3,7 @@ import ./air { Wind }
 import ./bead { tick, ticks_a_second }
 import ./flight { Flight, Setup }
 import ./hand { Reach }
-import ./runner { Pace }
+import ./runner { Pace, Runner }
 import ./vector { Vector }
 
 pub const samples_a_second = 30
@@ -48,13 +48,14 @@ pub fn Outing.new(setup: Setup) -> Outing {
 
 pub fn Outing.launch_again(edit self, setup: Setup) {
   claim not @is_windless and @best_ticks == old @best_ticks
+  claim @flight.is_flying() and @flight.ticks_aloft == 0 and identical(@flight.runner, Runner())
 
   self = Outing { ..Outing(setup), best_ticks: @best_ticks }
 }
 
 pub fn Outing.launch_by_hand(edit self, setup: Setup) {
   claim @is_windless == (setup.wind == :still) and @best_ticks == old @best_ticks
-  claim @flight.is_held and @flight.ticks_aloft == 0
+  claim @flight.is_held and @flight.ticks_aloft == 0 and identical(@flight.runner, Runner())
 
   @flight = Flight.held(setup)
   @history.clear()
