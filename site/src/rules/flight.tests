@@ -414,3 +414,24 @@ test "no handling on the move makes the flight blow up" (
     expect is_sound(flight)
   }
 }
+
+// Where the kite is after a launch by hand, a run, a puff from a new trim, and a change of wind.
+fn place_after_running(first: Wind, second: Wind) -> Vector {
+  setup = Setup { wind: first }
+  var flight = Flight.held(setup)
+  fly(edit flight, 3.0, setup)
+  flight.choose_pace(:run)
+  fly(edit flight, 8.0, setup)
+  flight.choose_pace(:walk)
+  fly(edit flight, 6.0, Setup { wind: second, trim: Preset.dragon.trim })
+  flight.disk.position
+}
+
+test "a flight with no gust is the very one that was recorded before a gust could be called up" {
+  expect place_after_running(:still, :still)
+    == Vector { x: -4.184374640132471, y: 18.23741593333511, z: -41.31868658090197 }
+  expect place_after_running(:still, :light)
+    == Vector { x: -2.5264377544173944, y: 21.253025607557788, z: -32.585578522768586 }
+  expect place_after_running(:steady, :fresh)
+    == Vector { x: 8.78143622353412, y: 24.843273889267273, z: -29.845458878218125 }
+}
