@@ -1,6 +1,6 @@
 // The wind over the field.
 import math { pi }
-import ./bead { tick }
+import ./bead { tick, ticks_a_second }
 import ./vector { Vector }
 
 pub table Wind | label: Str | speed: F64 {
@@ -21,22 +21,34 @@ const puff_strength = 0.4
 const puff_seconds = 2.5
 const seconds_between_puffs = 7.0
 
-// `speed` is the wind's before any gust or puff. `traveled` is the meters that the air has gone
-// downwind.
+// A gust that's called up adds this many meters a second at its peak, whatever the wind. It's
+// timed in ticks, so that no rounding can bring the next one early.
+const gust_peak = 3.0
+const gust_ticks = 6 * ticks_a_second
+const ticks_between_gusts = 10 * ticks_a_second
+
+// `speed` is the wind's before any wavering, puff or gust. `ticks_since_gust` is none until a gust
+// is called up. `traveled` is the meters that the air has gone downwind.
 pub type Air {
   pub readonly speed: F64,
   seconds: F64 = 0.0,
   last_puff: F64? = none,
+  pub readonly ticks_since_gust: Size? = none,
   pub readonly aloft: Vector,
   pub readonly traveled: F64 = 0.0,
 }
 
-pub fn Air.new(wind: Wind) -> Air { Air { speed: wind.speed, aloft: gusting(wind.speed, 0.0) } }
+pub fn Air.new(wind: Wind) -> Air { Air { speed: wind.speed, aloft: wavering(wind.speed, 0.0) } }
 
 pub fn Air.advance(edit self, wind: Wind) {
   @seconds += tick
   @speed += (wind.speed - @speed) * tick / settling_time
-  @aloft = gusting(@speed, @seconds) + Vector { x: @speed * @puff_share() }
+  @aloft = wavering(@speed, @seconds) + Vector { x: @speed * @puff_share() }
+  if @ticks_since_gust is some(ticks) {
+    @ticks_since_gust = ticks + 1
+    @aloft.z += gust_speed(ticks + 1)
+  }
+
   @traveled += @aloft.z * tick
 }
 
@@ -50,15 +62,26 @@ fn Air.puff_share(self) -> F64 {
   if age < puff_seconds { puff_strength * (pi * age / puff_seconds).sin() } else { 0.0 }
 }
 
+pub fn Air.offers_gust(self) -> Bool { (@ticks_since_gust else return true) >= ticks_between_gusts }
+
+pub fn Air.start_gust(edit self) {
+  if @offers_gust() { @ticks_since_gust = 0 }
+}
+
+// Half a sine wave.
+fn gust_speed(ticks: Size) -> F64 {
+  if ticks < gust_ticks { gust_peak * (pi * F64(ticks) / F64(gust_ticks)).sin() } else { 0.0 }
+}
+
 pub fn Air.wind_at(self, place: Vector) -> Vector {
   @aloft * (0.75 + 0.25 * (place.y / clear_height).clamp(0.0, 1.0))
 }
 
-// Slow waves that never fall into step stand in for gusts, so the same flight can be flown twice.
-fn gusting(speed: F64, seconds: F64) -> Vector {
-  gust = 0.07 * (0.53 * seconds).sin() + 0.04 * (1.31 * seconds + 1.0).sin()
+// Slow waves that never fall into step stand in for chance, so the same flight can be flown twice.
+fn wavering(speed: F64, seconds: F64) -> Vector {
+  swell = 0.07 * (0.53 * seconds).sin() + 0.04 * (1.31 * seconds + 1.0).sin()
   veer = 0.04 * (0.37 * seconds + 2.0).sin() + 0.02 * (0.97 * seconds).sin()
-  Vector { x: veer, z: 1.0 } * (speed * (1.0 + gust))
+  Vector { x: veer, z: 1.0 } * (speed * (1.0 + swell))
 }
 
 test "the wind is weaker near the ground, and dies away gradually" {
@@ -92,4 +115,35 @@ test "puffs come no more often than every seven seconds" {
   }
 
   expect starts == [0.0, 7.0, 14.0]
+}
+
+test "a gust adds half a sine wave to any wind, straight downwind, and less near the ground" {
+  wind = each(Wind.all)
+  var plain = Air(wind), gusty = Air(wind)
+  gusty.start_gust()
+  for ticks in 0..3600 {
+    seconds = F64(ticks) / 300.0
+    expected = if seconds < 6.0 { 3.0 * (30.0 * seconds).to_radians().sin() } else { 0.0 }
+    for (y, share) in [(0.0, 0.75), (6.0, 0.875), (12.0, 1.0), (40.0, 1.0)] {
+      extra = gusty.wind_at(Vector { y }) - plain.wind_at(Vector { y })
+      expect extra.x == 0.0 and extra.y == 0.0 and extra.z.is_near(expected * share, 1e-9)
+    }
+
+    plain.advance(wind)
+    gusty.advance(wind)
+  }
+
+  // What the wind carries has gone further by the area under that wave.
+  expect (gusty.traveled - plain.traveled).is_near(36.0 / pi, 1e-3)
+}
+
+test "asking for a gust in every tick gives one every ten seconds, and none is cut short" {
+  var air = Air(:still), peaks = List<Int>()
+  for ticks in 1..=9000 {
+    air.start_gust()
+    air.advance(:still)
+    if air.aloft.z == 3.0 { peaks.push(ticks) }
+  }
+
+  expect peaks == [3 * 300, 13 * 300, 23 * 300]
 }

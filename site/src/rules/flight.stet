@@ -178,6 +178,8 @@ pub fn Flight.choose_pace(edit self, pace: Pace) {
   if @offers(pace) { @runner.choose(pace) }
 }
 
+pub fn Flight.start_gust(edit self) { @air.start_gust() }
+
 // Moves everything on by one tick.
 pub fn Flight.advance(edit self, setup: Setup, reach: Reach) {
   claim @line.on_reel + @line.in_air.size == 40
@@ -210,7 +212,7 @@ pub fn Flight.advance(edit self, setup: Setup, reach: Reach) {
   claim @ticks_waited
     == if is_wanting and not has_turned(old @line, @line) { old @ticks_waited + 1 } else { 0 }
 
-  // The wind follows from the setup alone, whatever the flyer does, and still air stays still.
+  // The wind follows from the wind before and the setup, whatever the flyer's hand and legs do.
   claim identical(@air, air_after_tick(old @air, old @trim, setup))
   claim if old @air.speed == 0.0 and setup.wind == :still { @air.speed == 0.0 }
 
