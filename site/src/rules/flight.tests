@@ -166,10 +166,10 @@ fn lowest_of_rim(disk: Disk) -> F64 {
 }
 
 // Nothing in the flight is further from the flyer than a badly stretched line could reach.
-fn is_sound(flight: Flight) -> Bool {
+fn is_sound(flight: Flight, furthest: F64 = 120.0) -> Bool {
   beads = flight.line.in_air.map(length => length.far_end) + flight.tail.ribbons
   flyer = flight.runner.footing().position
-  beads.all(bead => (bead.position - flyer).length() < 120.0 and bead.velocity.length() < 150.0)
+  beads.all(bead => (bead.position - flyer).length() < furthest and bead.velocity.length() < 150.0)
     and flight.disk.position.y > -0.5
     and flight.disk.spin.length() < 30.0
 }
@@ -512,6 +512,9 @@ test "a gust doesn't lift a kite that's down" {
   }
 }
 
+// The line is so springy that a search of the roughest flights with gusts found a tail 143 m away.
+const gust_stretch = 160.0
+
 test "no handling in gust after gust makes the flight blow up" (
   first: Setup,
   moves: List<(Setup, Pace, Tenths, Tenths)>,
@@ -522,6 +525,32 @@ test "no handling in gust after gust makes the flight blow up" (
     flight.start_gust()
     flight.choose_pace(pace)
     fly(edit flight, 1.5, setup, Reach(pull: F64(pull) / 10.0, step: F64(step) / 10.0))
-    expect is_sound(flight)
+    expect is_sound(flight, furthest: gust_stretch)
   }
+}
+
+test "the longest line is stretched far by a run into a gust in a fresh wind, and springs back" {
+  setup = Setup { wind: :fresh, lengths: 40, trim: Trim { knot: 20, tail: 14 } }
+  var flight = Flight(setup), is_far = false
+  flight.choose_pace(:run)
+  for _ in 0..40 {
+    flight.start_gust()
+    fly(edit flight, 0.5, setup)
+    expect is_sound(flight, furthest: gust_stretch)
+    if not is_sound(flight) { is_far = true }
+  }
+
+  flight.choose_pace(:stand)
+  fly(edit flight, 30.0, setup)
+  expect is_far and is_sound(flight, furthest: 90.0) and flight.is_flying()
+}
+
+test "a gust doesn't make the friend let go, on any line, in any wind" {
+  set_time_limit(3m)
+  setup = Setup { lengths: each(10..=40), wind: each(Wind.all), trim: Trim { knot: each(-20, 20) } }
+  var flight = Flight.held(setup)
+  fly(edit flight, each(0.0, 3.0), setup)
+  flight.start_gust()
+  fly(edit flight, 10.0, setup)
+  expect flight.is_held
 }
