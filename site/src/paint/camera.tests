@@ -64,6 +64,22 @@ test "they stay in the frame at any pace, after a launch by hand" (
   }
 }
 
+test "they stay in the frame through gust after gust, at any pace" (setup: Setup, pace: Pace) {
+  set_time_limit(5m)
+  var outing = Outing(setup)
+  var camera = Camera(outing)
+  outing.choose_pace(pace)
+  for _ in 0..200 {
+    outing.start_gust()
+    outing.advance_by(0.1, setup, Reach())
+    camera.follow(outing, 0.1)
+    for frame in [Frame { width: 1200.0, height: 600.0 }, Frame { width: 390.0, height: 400.0 }] {
+      expect is_in_frame(camera.lens(frame), outing.flight.disk.position)
+      expect is_in_frame(camera.lens(frame), outing.flight.hand.position)
+    }
+  }
+}
+
 test "a path that trails away behind a runner doesn't shrink the view" {
   frame = Frame { width: 390.0, height: 400.0 }
   var outing = Outing(Setup {})

@@ -26,7 +26,7 @@ pub data Sample {
 
 // `history` has the oldest sample first. `spare_seconds` is what was too little for another tick.
 // `is_windless` says that this flight was launched by hand, and that only Still has been chosen
-// since.
+// since, with no gust.
 pub type Outing {
   pub readonly flight: Flight,
   pub readonly history: List<Sample>,
@@ -64,6 +64,12 @@ pub fn Outing.launch_by_hand(edit self, setup: Setup) {
 }
 
 pub fn Outing.choose_pace(edit self, pace: Pace) { @flight.choose_pace(pace) }
+
+// A gust is real wind, so it ends a windless flight as a breeze does.
+pub fn Outing.start_gust(edit self) {
+  @is_windless = false
+  @flight.start_gust()
+}
 
 // Call this whenever a wind is chosen, since no tick will see one that comes and goes in a pause.
 pub fn Outing.note_wind(edit self, wind: Wind) {

@@ -71,7 +71,64 @@ test "a breeze that was chosen while the kite was held spoils the flight, and on
   expect outing.best_windless() == if is_relaunched { some(4) } else { none }
 }
 
-type Act = by_hand | again | wind(Wind) | calm | go(Pace) | run
+test "a gust stops the record where it was, and the next launch by hand counts afresh" {
+  var outing = ready(still)
+  go(edit outing, still, :run, 50)
+  outing.start_gust()
+  go(edit outing, still, :run, 120)
+  expect outing.flight.seconds_aloft() == 16 and outing.best_windless() == 4
+
+  outing.start_gust()
+  go(edit outing, still, :run, 20)
+  outing.launch_by_hand(still)
+  go(edit outing, still, :stand, 30)
+  go(edit outing, still, :run, 100)
+  expect outing.best_windless() == 9
+}
+
+test "a gust that came and went while the kite was held spoils the flight, as a breeze would" {
+  var outing = ready(still)
+  outing.start_gust()
+  go(edit outing, still, :stand, 110)
+  go(edit outing, still, :run, 50)
+  expect outing.flight.seconds_aloft() == 4 and outing.best_windless() is none
+}
+
+test "either launch ends a gust, and leaves the very flight that it would have with none" {
+  var plain = Outing(Setup {}), gusted = Outing(Setup {})
+  gusted.start_gust()
+  go(edit gusted, Setup {}, :stand, 20)
+  expect not gusted.flight.air.offers_gust()
+  if each(true, false) {
+    plain.launch_by_hand(Setup {})
+    gusted.launch_by_hand(Setup {})
+  } else {
+    plain.launch_again(Setup {})
+    gusted.launch_again(Setup {})
+  }
+
+  expect gusted.flight.air.offers_gust() and gusted == plain
+}
+
+test "after Launch again in still air, a gust is all the wind that there is" {
+  var outing = Outing(Setup {})
+  go(edit outing, still, :stand, 300)
+  expect outing.flight.is_down
+  outing.launch_again(still)
+  outing.start_gust()
+
+  // Each row has the tenths of a second since the last, and the speeds 12 m up and at the ground.
+  for (tenths, high, low) in [
+    (0, 0.0, 0.0), (10, 1.5, 1.125), (20, 3.0, 2.25), (20, 1.5, 1.125), (10, 0.0, 0.0),
+    (30, 0.0, 0.0), (60, 0.0, 0.0),
+  ] {
+    go(edit outing, still, :stand, tenths)
+    expect outing.flight.air.wind_at(Vector { y: 12.0 }).length().is_near(high, 0.01)
+    expect outing.flight.air.wind_at(Vector {}).length().is_near(low, 0.01)
+  }
+}
+
+type Act = by_hand | again | wind(Wind) | calm | go(Pace) | run | gust
 
 test "whatever is pressed, the record is the longest windless spell in the air" (acts: List<Act>) {
   set_time_limit(5m)
@@ -91,6 +148,10 @@ test "whatever is pressed, the record is the longest windless spell in the air" 
       :calm => setup.wind = :still
       :go(pace) => outing.choose_pace(pace)
       :run => outing.choose_pace(:run)
+      :gust => {
+        outing.start_gust()
+        is_fair = false
+      }
     }
 
     outing.note_wind(setup.wind)
