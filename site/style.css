@@ -31,9 +31,11 @@ main {
 .stage header p { margin: 0; font-size: 0.875rem; line-height: 1.45 }
 .stage kbd { color: inherit; background: rgb(255 255 255 / 0.14); border-color: rgb(255 255 255 / 0.3) }
 
-.toolbar { position: absolute; top: 1.1rem; right: 1.1rem; display: flex; gap: 0.4rem }
-.toolbar button { color: var(--paper); background: rgb(15 35 70 / 0.4); border-color: transparent; border-radius: 2rem; box-shadow: none }
-.toolbar button:hover { border-color: var(--paper) }
+/* In one row, these would reach over the place where the kite likes to fly. */
+.toolbar { position: absolute; top: 1.1rem; right: 1.1rem; display: grid; grid-template-columns: auto auto; gap: 0.4rem; pointer-events: none }
+.toolbar button { color: var(--paper); background: rgb(15 35 70 / 0.4); border-color: transparent; border-radius: 2rem; box-shadow: none; pointer-events: auto }
+.toolbar button:last-child { grid-column-end: -1 }
+.toolbar button:hover:enabled { border-color: var(--paper) }
 .toolbar button:focus-visible { outline-color: var(--paper) }
 .toolbar button[aria-pressed="true"] { color: var(--ink); background: var(--paper) }
 .launch { position: absolute; top: 50%; left: 50%; translate: -50% -50%; padding: 0.7rem 1.4rem; height: auto; font-size: 1.1rem }
@@ -108,7 +110,7 @@ aside button[aria-pressed="true"] { color: var(--paper); background: var(--ink);
 @media (width < 72rem) {
   .toolbar button { width: 2.5rem; height: 2.5rem; padding: 0 }
   .toolbar span { position: absolute; width: 1px; height: 1px; overflow: hidden; clip-path: inset(50%) }
-  .toolbar { flex-direction: column }
+  .toolbar { grid-template-columns: auto }
   .gauges { grid-template-columns: auto minmax(0, 1fr); row-gap: 0.25rem }
   .mood { grid-column: 1 / -1; height: 2.9rem }
 }

@@ -26,7 +26,8 @@ test "the kite climbs and settles, and the gauges agree with each other" {
   expect not tab.is_visible("Launch again")
 }
 
-// The hardest pull that the hand's gauge shows in the next second. Gusts alone keep it under 105 N.
+// The hardest pull that the hand's gauge shows in the next second. The wind alone keeps it under
+// 105 N.
 fn hardest_pull(tab: BrowserTab) -> Int {
   var hardest = 0
   for _ in 0..5 {

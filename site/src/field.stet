@@ -14,16 +14,17 @@ import ./rules/trim { Trim, deepest_bow, longest_slide, longest_tail }
 
 const slow_motion = 0.25
 
-const pace_keys = Pace.all.flat_map(pace => ["", "shift+"].map(shift => {
-  shortcuts.Command { id: pace, label: pace.label, keys: "{shift}{pace.letter}" }
-}))
+type Shortcut = pace(Pace) | gust
+
+const letter_keys = Pace.all.flat_map(pace => in_either_case(:pace(pace), pace.label, pace.letter))
+  + in_either_case(:gust, "Gust", "g")
 
 pub var setup = Setup {}
 pub var outing = Outing(Setup {})
 pub var camera = Camera(Outing(Setup {}))
 pub var grip = Grip()
 pub var is_slow = false
-var pace_listener = shortcuts.Listener()
+var letter_listener = shortcuts.Listener()
 
 // Someone who has asked for less motion starts the flight themselves.
 pub var is_paused = Window.matches_media("(prefers-reduced-motion: reduce)")
@@ -33,6 +34,7 @@ pub live is_trim_unseen = @is_paused and @setup.trim != @outing.flight.trim
 
 pub live pace = @outing.flight.runner.pace
 pub live offered_paces = Pace.all.filter(choice => @outing.flight.offers(choice))
+pub live offers_gust = @outing.flight.air.offers_gust()
 pub live breath = @outing.flight.runner.breath_figure()
 pub live is_out_of_breath = @outing.flight.runner.is_out_of_breath
 pub live seconds_aloft = @outing.flight.seconds_aloft()
@@ -98,6 +100,12 @@ pub fn set_pace(chosen: Pace) {
   if chosen != :stand { @is_paused = false }
 }
 
+pub fn start_gust() {
+  if not @offers_gust { return }
+  @outing.start_gust()
+  @is_paused = false
+}
+
 pub fn toggle_slow() { @is_slow = not @is_slow }
 pub fn toggle_paused() { @is_paused = not @is_paused }
 
@@ -138,9 +146,13 @@ pub fn cancel(event: PointerEvent) { @grip.cancel(event.id) }
 // A button that has the focus keeps Space for itself, and a slider keeps the arrows.
 pub fn press_key(event: KeyEvent) {
   if event.ctrl or event.alt or event.meta { return }
-  if @pace_listener.press(event, pace_keys) is some(chosen) {
-    // A key that's held down mustn't start a new run when breath comes back.
-    if not event.repeat { set_pace(chosen) }
+  if @letter_listener.press(event, letter_keys) is some(shortcut) {
+    // A key that's held down mustn't start a new run or gust as soon as one is on offer again.
+    if event.repeat { return }
+    match shortcut {
+      :pace(chosen) => set_pace(chosen)
+      :gust => start_gust()
+    }
   } else if event.key == " " and not is_focused("button") {
     event.prevent_default()
     if not event.repeat { tug() }
@@ -164,6 +176,10 @@ pub fn free_arrows() { take_focus_from("input") }
 
 fn take_focus_from(selector: Str) {
   if is_focused(selector) { document.active_element?.as<HTMLElement>()?.blur() }
+}
+
+fn in_either_case(id: Shortcut, label: Str, letter: Str) -> List<shortcuts.Command<Shortcut>> {
+  ["", "shift+"].map(shift => shortcuts.Command { id, label, keys: "{shift}{letter}" })
 }
 
 fn arrow_of(event: KeyEvent) -> Key? { Key.all.first_where(key => key.event_key == event.key) }

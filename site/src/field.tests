@@ -1,5 +1,5 @@
-import test_tabs { css, wait }
-import ./helpers { Twin, figure_in }
+import test_tabs { BrowserTab, becomes_true, css, wait }
+import ./helpers { Twin, figure_in, is_paused, mood_in, open_field, text_of }
 import ./paint/camera { Point }
 import ./rules/flight { Setup }
 import ./rules/grip { Grip }
@@ -109,4 +109,137 @@ test "at any frame rate, a tug begins and ends by the flight's clock, even if Sp
   wait(200ms)
   pull = twin.outing.flight.line.pull_at_hand().tension
   expect F64(figure_in(tab, "#at-hand")) == pull.round()
+}
+
+fn chosen_wind(tab: BrowserTab) -> Text { text_of(tab, ".winds [aria-pressed=true]") }
+
+test "Gust pulls a steady climber past 130 N, and leaves it high in the wind that was chosen" {
+  set_time_limit(3m)
+  tab = open_field()
+  wait(20s)
+  has_gust = each(true, false)
+  if has_gust { tab.click("Gust") }
+  var hardest = 0
+  for _ in 0..30 {
+    wait(200ms)
+    hardest = max(hardest, figure_in(tab, "#at-hand"))
+  }
+
+  expect if has_gust { hardest > 130 } else { hardest < 90 }
+  wait(54s)
+  expect figure_in(tab, "#height") > 20 and chosen_wind(tab) == "Steady"
+}
+
+test "G lifts a dancer that's stalled low in a light wind" {
+  set_time_limit(3m)
+  tab = open_field()
+  wait(20s)
+  for button in ["Dancer", "Light"] { tab.click(button) }
+  wait(20s)
+  expect mood_in(tab) == "Stalled" and figure_in(tab, "#height") == 5
+  has_gust = each(true, false)
+  if has_gust { tab.press("g") }
+  wait(7s)
+  expect if has_gust { figure_in(tab, "#height") > 20 } else { figure_in(tab, "#height") < 5 }
+}
+
+test "G works whichever control has the focus, in any wind, and leaves the browser its own" {
+  tab = open_field()
+  tab.press("ctrl+g")
+  for (control, key, wind) in [
+    ("Bridle knot", "g", "Still"), ("Pause", "shift+g", "Light"), ("Dancer", "g", "Steady"),
+    ("Gust", "g", "Fresh"),
+  ] {
+    tab.click(wind)
+    expect not tab.is_disabled("Gust")
+    tab.press_in(control, key)
+    expect tab.is_disabled("Gust") and chosen_wind(tab) == wind
+    tab.click("Launch by hand")
+  }
+}
+
+test "a G that's held down on a slider gives one gust, and a new press gives the next" {
+  set_time_limit(2m)
+  tab = open_field()
+  tab.press_in("Bow of the spars", "tab")
+  expect tab.is_focused("Tail")
+  tab.key_down("g")
+  for (pause, is_disabled) in [(9s, true), (1200ms, false), (1800ms, false)] {
+    wait(pause)
+    tab.key_repeat("g")
+    expect tab.is_disabled("Gust") == is_disabled
+  }
+
+  tab.key_up("g")
+  tab.press("g")
+  expect tab.is_disabled("Gust") and tab.value("Tail") == "5"
+}
+
+test "a gust ends a pause, and the wait for the next goes by the flight's clock" {
+  set_time_limit(3m)
+  tab = open_field()
+  tab.click("Pause")
+  if each(true, false) { tab.press("g") } else { tab.click("Gust") }
+  expect not is_paused(tab) and tab.is_disabled("Gust")
+  tab.click("Slow")
+  wait(20s)
+  tab.click("Pause")
+  wait(30s)
+  tab.press("g")
+  expect is_paused(tab) and tab.is_disabled("Gust")
+
+  // Nor does a click go through the disabled button, to tug at the sky behind it.
+  box = tab.bounding_box("Gust")
+  tab.point_at(css(".stage"), box.x + 20.0, box.y + 15.0)
+  tab.pointer_down()
+  tab.pointer_up()
+  expect is_paused(tab)
+
+  for button in ["Pause", "Slow"] { tab.click(button) }
+  wait(4s)
+  expect tab.is_disabled("Gust")
+  wait(2s)
+  expect not tab.is_disabled("Gust")
+}
+
+test "the keys still work once Gust has been disabled while it had the focus" {
+  set_time_limit(2m)
+  tab = open_field()
+  tab.click("Launch by hand")
+  tab.press_in("Gust", "enter")
+  wait(3s)
+  expect mood_in(tab) == "Ready"
+  tab.press(each("space", "r"))
+  wait(1500ms)
+  expect mood_in(tab) == "Up it goes"
+}
+
+test "either launch puts Gust back on offer, and a friend holds on through one" {
+  set_time_limit(2m)
+  tab = open_field()
+  tab.click("Gust")
+  wait(2s)
+  tab.click("Launch by hand")
+  expect not tab.is_disabled("Gust")
+  wait(3s)
+  tab.click("Gust")
+  wait(10s)
+  expect mood_in(tab) == "Ready" and text_of(tab, "#height") == "3 m"
+
+  for button in ["Still", "Tug"] { tab.click(button) }
+  expect becomes_true(40s, () => tab.is_visible("Launch again"))
+  tab.click("Gust")
+  expect tab.is_disabled("Gust")
+  tab.click("Launch again")
+  expect not tab.is_disabled("Gust")
+}
+
+test "Best windless stands still from the press of Gust" {
+  set_time_limit(2m)
+  tab = open_field()
+  for button in ["Still", "Launch by hand", "Run"] { tab.click(button) }
+  wait(5s)
+  tab.click("Gust")
+  wait(8s)
+  expect tab.texts(css(".times dd")) == ["12 s", "4 s"]
 }

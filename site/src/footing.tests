@@ -1,5 +1,5 @@
 import test_tabs { BrowserTab, becomes_true, css, wait }
-import ./helpers { figure_in, holdup_in, is_paused, mood_in, open_field, pace_in, text_of }
+import ./helpers { advice_in, figure_in, holdup_in, is_paused, mood_in, open_field, pace_in, text_of }
 
 with test_tabs
 
@@ -109,7 +109,6 @@ fn open_ready(wind: Str, preset: Str = "Climber") -> BrowserTab {
 }
 
 fn times_in(tab: BrowserTab) -> List<Text> { tab.texts(css(".times dd")) }
-fn advice_in(tab: BrowserTab) -> Text { text_of(tab, ".mood span") }
 
 test "a held kite waits, and so does its reel, until it's launched by hand on the new line" {
   set_time_limit(2m)

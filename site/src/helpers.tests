@@ -37,6 +37,8 @@ pub fn figure_in(tab: BrowserTab, selector: Str) -> Int {
 
 pub fn mood_in(tab: BrowserTab) -> Text { text_of(tab, ".mood strong") }
 
+pub fn advice_in(tab: BrowserTab) -> Text { text_of(tab, ".mood span") }
+
 pub fn holdup_in(tab: BrowserTab) -> Text { tab.texts(css("#holdup")).join("") }
 
 pub fn pace_in(tab: BrowserTab) -> Text { text_of(tab, ".paces [aria-pressed=true]") }

@@ -29,6 +29,7 @@ pub view Stage() {
       <p>"Tap the sky to tug. Drag down to pull, up to give slack, and sideways to step."</p>
       <p class="keys">"Or use " <kbd>"Space"</kbd> " and the arrow keys."</p>
       <p class="keys"><kbd>"S"</kbd> " " <kbd>"W"</kbd> " " <kbd>"R"</kbd> " set the pace."</p>
+      <p class="keys"><kbd>"G"</kbd> " calls up a gust."</p>
     </header>
     <Toolbar/>
     if field.outing.flight.is_down {
@@ -42,6 +43,13 @@ view Toolbar() {
   <div class="toolbar">
     <button data-tip="Give the line a quick tug" on.click={field.tug()}>
       <Icon name={icons.hand_grab}/><span>"Tug"</span>
+    </button>
+    <button
+      data-tip="Call up a gust, once in ten seconds"
+      disabled={not field.offers_gust}
+      on.click={field.start_gust()}
+    >
+      <Icon name={icons.wind}/><span>"Gust"</span>
     </button>
     <button
       data-tip="Quarter speed, to watch a tug travel"

@@ -1,7 +1,8 @@
 // These read the picture back. To know where to look, they fly the same flight without a page.
-import test_tabs { BrowserTab, TestColor, css, wait }
+import test_tabs { BrowserTab, TestColor, becomes_true, css, wait }
 import ./helpers { Twin, open_field, open_steady, wild }
-import ./paint/camera { Camera, Frame, Lens, Point }
+import ./paint/camera { Camera, Frame, Lens, Point, rightward }
+import ./paint/pen { scatter }
 import ./rules/bridle { Leg }
 import ./rules/flight { Setup }
 import ./rules/hand { Reach }
@@ -217,4 +218,68 @@ test "after two minutes on the move, the flyer and the kite are in view over gra
   tufts = marks_along(twin, row, 90, 160)
   twin.fly(3)
   expect 0 < tufts.size < 30 and marks_along(twin, row, 90, 160) != tufts
+}
+
+test "Gust is next to Tug, and no tool covers a control, the words or the kite as it comes" {
+  set_time_limit(2m)
+  (width, height) = each((390, 800), (1280, 800))
+  tab = open_field()
+  tab.click("Still")
+  tab.resize(width, height)
+  expect becomes_true(30s, () => tab.is_visible("Launch again"))
+  (gust, tug) = (tab.bounding_box("Gust"), tab.bounding_box("Tug"))
+  others = tab.bounding_boxes(css("button, header, .footing, .gauges, aside"))
+  expect others.filter(box => box.overlaps(gust)) == [gust]
+  expect gust.x + gust.width < F64(width) and (gust.x - tug.x).hypot(gust.y - tug.y) < 100.0
+
+  (tools, sky) = (tab.bounding_box(css(".toolbar")), tab.bounding_box(css("#sky")))
+  var outing = Outing(Setup {})
+  var camera = Camera(outing)
+  for frame in 0..900 {
+    if frame >= 600 { outing.start_gust() }
+    outing.advance_by(0.1, Setup {}, Reach())
+    camera.follow(outing, 0.1)
+    lens = camera.lens(Frame { width: sky.width, height: sky.height })
+    expect lens.project(outing.flight.disk.position + rightward * 2.0).x < tools.x
+  }
+}
+
+// The green in every third pixel along a row of the picture.
+fn greens_along(twin: Twin, y: F64) -> List<Int> {
+  List.filled_by(60, i => twin.color_at("#sky", Point { x: 20.0 + 3.0 * F64(i), y }).g)
+}
+
+// How many of the first twenty specks show at the places where this much wind would have left them.
+fn specks_after(twin: Twin, meters: F64) -> Int {
+  lens = twin.lens()
+  places = List.filled_by(20, i => {
+    journey = (scatter(i, 1) + meters / 60.0).floor_mod(1.0)
+    y = 4.0 + 34.0 * scatter(i, 3) + 0.6 * (18.0 * journey + F64(i)).sin()
+    Vector { x: 44.0 * scatter(i, 2) - 32.0, y, z: 60.0 * journey - 15.0 }
+  })
+
+  // The edge of a cloud is brighter than just one of its sides.
+  places.filter(place => lens.shows(place)).map(place => lens.project(place)).count(point => {
+    reds = [-4.0, 0.0, 4.0].map(x => twin.color_at("#sky", point + Point { x, y: 0.0 }).r)
+    reds[1] > max(reds[0], reds[2]) + 20
+  })
+}
+
+test "in still air, a gust bends the grass while it lasts, and carries the specks downwind" {
+  set_time_limit(3m)
+  var twin = Twin(Setup { wind: :still })
+  twin.launch_by_hand()
+  twin.fly(10)
+  row = twin.lens().horizon + 22.0
+  standing = greens_along(twin, row)
+
+  // Half a sine wave of 3 m a second, over 6 s, carries the air 11.46 m.
+  expect specks_after(twin, 0.0) >= 5 and specks_after(twin, 11.46) == 0
+  twin.tab.press("g")
+  twin.outing.start_gust()
+  twin.fly(30)
+  expect greens_along(twin, row) != standing
+  twin.fly(35)
+  expect greens_along(twin, row) == standing
+  expect specks_after(twin, 11.46) >= 5 and specks_after(twin, 0.0) == 0
 }
