@@ -1,5 +1,7 @@
 import test_tabs { BrowserTab, becomes_true, css, wait }
-import ./helpers { advice_in, figure_in, holdup_in, is_paused, mood_in, open_field, pace_in, text_of }
+import ./helpers {
+  advice_in, figure_in, holdup_in, is_paused, mood_in, open_field, pace_in, text_of,
+}
 
 with test_tabs
 
@@ -235,4 +237,39 @@ test "Launch by hand ends a pause, a run and a tug that was under way" {
   expect not is_paused(tab) and pace_in(tab) == "Stand" and breath_in(tab) == 100
   wait(3s)
   expect mood_in(tab) == "Ready"
+}
+
+test "a runner whose kite stalls in still air is told to keep running, and then to pull or reel in" {
+  set_time_limit(2m)
+  tab = open_field()
+  for button in ["Soarer", "Still"] { tab.click(button) }
+  tab.type("Line to let out", "10")
+  tab.click("Launch by hand")
+  wait(3s)
+  tab.click("Run")
+  wait(17s)
+  expect mood_in(tab) == "Stalled"
+  expect advice_in(tab) == "Too little air is passing it. Keep running."
+  wait(5s)
+  expect tab.is_visible("Out of breath")
+  expect advice_in(tab)
+    == "Too little air is passing it. Pull or reel in until you have your breath back."
+
+  // That's a long piece of advice, and the mood's box has a fixed height.
+  tab.click("Pause")
+  for width in [390, 1280] {
+    tab.resize(width, 800)
+    (box, words) = (tab.bounding_box(css(".mood")), tab.bounding_box(css(".mood span")))
+    expect words.y + words.height <= box.y + box.height
+  }
+}
+
+test "a flyer who stands while the wind dies is told to run" {
+  set_time_limit(2m)
+  tab = open_field()
+  wait(20s)
+  tab.click("Still")
+  wait(6s)
+  expect mood_in(tab) == "Stalled"
+  expect advice_in(tab) == "Too little air is passing it. Run, to make your own wind."
 }

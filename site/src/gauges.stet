@@ -11,7 +11,7 @@ pub view Gauges() {
   <section class="gauges" aria-label="How it's flying">
     <div class="mood" role="status">
       <strong>{field.mood.label}</strong>
-      <span>{advice_for(field.mood, field.setup.wind)}</span>
+      <span>{advice_for(field.mood, field.setup.wind, field.pace, field.is_out_of_breath)}</span>
     </div>
     <dl>
       <div><dt>"Height"</dt><dd id="height">"{reading.height} m"</dd></div>

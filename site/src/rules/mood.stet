@@ -1,6 +1,7 @@
 // Puts a name to how the kite is flying, from where it has lately been.
 import ./air { Wind }
 import ./outing { Outing, Sample }
+import ./runner { Pace }
 
 pub table Mood | label: Str          | advice: Str {
   ready        | "Ready"             | "Walk or run, and your friend will let go. On a short line, a tug will do."
@@ -16,12 +17,21 @@ pub table Mood | label: Str          | advice: Str {
   down         | "Down in the grass" | "No harm done. Paper and bamboo bounce."
 }
 
-pub table advice_for(mood: Mood, wind: Wind) -> Str {
-  :ready   | :still => "Run, and your friend will let go."
-  :stalled | :still => "Too little air is passing it. Run, to make your own wind."
-  :sinking | :still => "Run, to make your own wind."
-  :down    | :still => "Launch by hand, and run to make your own wind."
-  _        | _      => mood.advice
+pub fn advice_for(mood: Mood, wind: Wind, pace: Pace, is_out_of_breath: Bool) -> Text {
+  if wind != :still { return mood.advice }
+  match mood {
+    :ready => "Run, and your friend will let go."
+    :stalled => "Too little air is passing it. {way_to_make_wind(pace, is_out_of_breath)}"
+    :sinking => way_to_make_wind(pace, is_out_of_breath)
+    :down => "Launch by hand, and run to make your own wind."
+    else => mood.advice
+  }
+}
+
+table way_to_make_wind(pace: Pace, is_out_of_breath: Bool) -> Str {
+  _    | true  => "Pull or reel in until you have your breath back."
+  :run | false => "Keep running."
+  _    | false => "Run, to make your own wind."
 }
 
 // In meters: the widths of a sway and a swoop, and the rise in two seconds that counts as a climb.

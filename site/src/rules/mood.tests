@@ -156,5 +156,27 @@ test "a held kite is ready however long it waits, and is on its way up once it's
 
 test "only in still air does the advice for a kite in trouble point to running" {
   mood = each(Mood.sinking, Mood.stalled, Mood.down)
-  expect Wind.all.filter(wind => advice_for(mood, wind).lower_ascii().contains("run")) == [:still]
+  pace = each(Pace.all)
+  expect Wind.all.filter(wind => advice_for(mood, wind, pace, false).lower_ascii().contains("run"))
+    == [:still]
+}
+
+test "in still air, the advice for a stalled or sinking kite is something that the flyer can do" {
+  (pace, is_out_of_breath, words) = each(
+    (Pace.stand, false, "Run, to make your own wind."),
+    (Pace.walk, false, "Run, to make your own wind."),
+    (Pace.run, false, "Keep running."),
+    (Pace.stand, true, "Pull or reel in until you have your breath back."),
+    (Pace.walk, true, "Pull or reel in until you have your breath back."),
+  )
+  expect advice_for(:sinking, :still, pace, is_out_of_breath) == words
+  expect advice_for(:stalled, :still, pace, is_out_of_breath)
+    == "Too little air is passing it. {words}"
+}
+
+test "no other advice depends on pace or breath" {
+  (mood, wind) = (each(Mood.all), each(Wind.all))
+  if wind == :still and mood is :stalled | :sinking { return }
+  expect advice_for(mood, wind, each(Pace.all), each(false, true))
+    == advice_for(mood, wind, :stand, false)
 }
