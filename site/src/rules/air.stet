@@ -41,6 +41,16 @@ pub type Air {
 pub fn Air.new(wind: Wind) -> Air { Air { speed: wind.speed, aloft: wavering(wind.speed, 0.0) } }
 
 pub fn Air.advance(edit self, wind: Wind) {
+  claim if old @speed == 0.0 and wind == :still { @speed == 0.0 }
+  claim @ticks_since_gust
+    == if (old @ticks_since_gust) is some(ticks) { some(ticks + 1) } else { none }
+
+  // A gust is added to the wind that's there, straight downwind. With none, nothing is added.
+  claim identical(@aloft, match @ticks_since_gust {
+    some(ticks) => Vector { ..@without_gust(), z: @without_gust().z + gust_speed(ticks) }
+    none => @without_gust()
+  })
+
   @seconds += tick
   @speed += (wind.speed - @speed) * tick / settling_time
   @aloft = wavering(@speed, @seconds) + Vector { x: @speed * @puff_share() }
@@ -50,6 +60,10 @@ pub fn Air.advance(edit self, wind: Wind) {
   }
 
   @traveled += @aloft.z * tick
+}
+
+spec fn Air.without_gust(self) -> Vector {
+  wavering(@speed, @seconds) + Vector { x: @speed * @puff_share() }
 }
 
 pub fn Air.start_puff(edit self) {
@@ -62,14 +76,25 @@ fn Air.puff_share(self) -> F64 {
   if age < puff_seconds { puff_strength * (pi * age / puff_seconds).sin() } else { 0.0 }
 }
 
-pub fn Air.offers_gust(self) -> Bool { (@ticks_since_gust else return true) >= ticks_between_gusts }
+pub fn Air.offers_gust(self) -> Bool {
+  claim result == not (@ticks_since_gust is some(ticks) and ticks < 10 * 300)
+
+  (@ticks_since_gust else return true) >= ticks_between_gusts
+}
 
 pub fn Air.start_gust(edit self) {
+  claim identical(
+    self,
+    if old @offers_gust() { Air { ..old self, ticks_since_gust: 0 } } else { old self },
+  )
+
   if @offers_gust() { @ticks_since_gust = 0 }
 }
 
 // Half a sine wave.
 fn gust_speed(ticks: Size) -> F64 {
+  claim if ticks >= 6 * 300 { result == 0.0 }
+
   if ticks < gust_ticks { gust_peak * (pi * F64(ticks) / F64(gust_ticks)).sin() } else { 0.0 }
 }
 

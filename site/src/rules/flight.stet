@@ -76,10 +76,14 @@ pub type Flight {
 }
   claim if @is_down { @runner.pace == :stand and not @is_held }
 
+  // Whatever is done to a flight, it never starts two gusts less than 10 s apart.
+  claim every pub method { keeps_gusts_apart(old self, self) }
+
 // A kite that has just been let go, a little to one side of the wind.
 pub fn Flight.new(setup: Setup) -> Flight {
   claim result.line.in_air.size == setup.lengths and result.is_flying()
   claim identical(result.runner, Runner()) and result.ticks_aloft == 0
+  claim result.air.ticks_since_gust is none
 
   step = Vector { x: -0.12, y: launch_elevation.sin(), z: launch_elevation.cos() } * 1.15
   line = Line(setup.lengths, resting_place, step)
@@ -93,6 +97,7 @@ pub fn Flight.new(setup: Setup) -> Flight {
 pub fn Flight.held(setup: Setup) -> Flight {
   claim result.line.in_air.size == setup.lengths and result.is_held
   claim identical(result.runner, Runner()) and result.ticks_aloft == 0
+  claim result.air.ticks_since_gust is none
 
   bridle = Bridle(setup.trim.knot)
   var disk = Disk.pitched(Vector { y: held_height }, held_pitch)
@@ -178,7 +183,13 @@ pub fn Flight.choose_pace(edit self, pace: Pace) {
   if @offers(pace) { @runner.choose(pace) }
 }
 
-pub fn Flight.start_gust(edit self) { @air.start_gust() }
+pub fn Flight.start_gust(edit self) {
+  claim latest_gust(self)
+    == if old @air.offers_gust() { some(@ticks) } else { latest_gust(old self) }
+  claim identical(self, Flight { ..old self, air: @air })
+
+  @air.start_gust()
+}
 
 // Moves everything on by one tick.
 pub fn Flight.advance(edit self, setup: Setup, reach: Reach) {
@@ -215,6 +226,9 @@ pub fn Flight.advance(edit self, setup: Setup, reach: Reach) {
   // The wind follows from the wind before and the setup, whatever the flyer's hand and legs do.
   claim identical(@air, air_after_tick(old @air, old @trim, setup))
   claim if old @air.speed == 0.0 and setup.wind == :still { @air.speed == 0.0 }
+
+  // No gust starts by itself, and each is timed by the flight's clock.
+  claim @ticks == old @ticks + 1 and latest_gust(self) == latest_gust(old self)
 
   // Each tick of the flight is one tick of running and breathing.
   claim identical(@runner, runner_after_tick(old @runner, @is_down))
@@ -272,8 +286,9 @@ fn Flight.follow(edit self, setup: Setup) {
   claim identical(@disk, old @disk) and identical(@line.knot(), old @line.knot())
   claim @trim == setup.trim and @is_down == old @is_down and @is_held == old @is_held
   claim identical(@hand, old @hand) and identical(@runner, old @runner)
-  claim @ticks_aloft == old @ticks_aloft
+  claim @ticks_aloft == old @ticks_aloft and @ticks == old @ticks
   claim identical(@air, air_after_tick(old @air, old @trim, setup))
+  claim if old @air.speed == 0.0 and setup.wind == :still { @air.speed == 0.0 }
   claim if old @is_stalled() { @line.notches_in_air() <= old @line.notches_in_air() }
 
   notches = @line.notches_in_air()
@@ -355,6 +370,14 @@ spec fn is_due_a_notch(flight: Flight, wanted: Lengths) -> Bool {
     and not flight.is_held
     and flight.line.pull_at_hand().tension > 20.0
     and flight.ticks_since_notch >= 9
+}
+
+// The tick at which the latest gust began.
+spec fn latest_gust(flight: Flight) -> Int? { flight.ticks - try flight.air.ticks_since_gust }
+
+spec fn keeps_gusts_apart(before: Flight, after: Flight) -> Bool {
+  earlier = latest_gust(before) else return true
+  latest_gust(after) is some(later) and (later == earlier or later - earlier >= 10 * 300)
 }
 
 spec fn air_after_tick(before: Air, trim: Trim, setup: Setup) -> Air {

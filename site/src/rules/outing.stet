@@ -36,10 +36,13 @@ pub type Outing {
 }
   claim @history.size <= most_samples
 
-  // The record never falls, and a flight that can add to it has no breeze left over from before.
+  // The record never falls, and a flight that can add to it has no gust, and no breeze left over
+  // from before.
   claim every method { @best_ticks >= old @best_ticks }
   claim if @is_windless {
-    @flight.air.speed == 0.0 and @flight.ticks_aloft <= @best_ticks
+    @flight.air.speed == 0.0
+      and @flight.air.ticks_since_gust is none
+      and @flight.ticks_aloft <= @best_ticks
   }
 
 pub fn Outing.new(setup: Setup) -> Outing {
@@ -49,6 +52,7 @@ pub fn Outing.new(setup: Setup) -> Outing {
 pub fn Outing.launch_again(edit self, setup: Setup) {
   claim not @is_windless and @best_ticks == old @best_ticks
   claim @flight.is_flying() and @flight.ticks_aloft == 0 and identical(@flight.runner, Runner())
+  claim @flight.air.ticks_since_gust is none
 
   self = Outing { ..Outing(setup), best_ticks: @best_ticks }
 }
@@ -56,6 +60,7 @@ pub fn Outing.launch_again(edit self, setup: Setup) {
 pub fn Outing.launch_by_hand(edit self, setup: Setup) {
   claim @is_windless == (setup.wind == :still) and @best_ticks == old @best_ticks
   claim @flight.is_held and @flight.ticks_aloft == 0 and identical(@flight.runner, Runner())
+  claim @flight.air.ticks_since_gust is none
 
   @flight = Flight.held(setup)
   @history.clear()
@@ -67,6 +72,13 @@ pub fn Outing.choose_pace(edit self, pace: Pace) { @flight.choose_pace(pace) }
 
 // A gust is real wind, so it ends a windless flight as a breeze does.
 pub fn Outing.start_gust(edit self) {
+  claim not @is_windless and @best_ticks == old @best_ticks
+  claim if old @flight.air.offers_gust() {
+    @flight.air.ticks_since_gust == 0
+  } else {
+    identical(self, old self)
+  }
+
   @is_windless = false
   @flight.start_gust()
 }
@@ -103,12 +115,14 @@ fn Outing.take_tick(edit self, setup: Setup, reach: Reach) {
   claim @best_ticks
     == if @is_windless { max(old @best_ticks, @flight.ticks_aloft) } else { old @best_ticks }
 
-  // The record gains a tick at a time, and never one that was held, down or in a breeze.
+  // The record gains a tick at a time, and never one that was held, down, in a breeze or after a
+  // gust.
   claim if @best_ticks != old @best_ticks {
     @best_ticks == old @best_ticks + 1
       and old @flight.is_flying()
       and @flight.is_flying()
       and @flight.air.speed == 0.0
+      and @flight.air.ticks_since_gust is none
   }
 
   @note_wind(setup.wind)
