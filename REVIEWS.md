@@ -106,6 +106,6 @@ all four lie on the way to the winds. Nothing brings back a trim that was set by
   sizes of touch screen; and ten minutes of walking, in under 4 MB of heap.
 - **In the rules:** a Soarer asked for 40 lengths at 1,260 moments, which always stayed up and had them within 113 s;
   a climber launched again on every line in each breeze, and then left alone or reeled to either end; a change of
-  breeze at 3,600 mixes of moment and line; 270 windless flights that ended in standing or walking, each of which
+  breeze at 2,400 mixes of moment and line; 270 windless flights that ended in standing or walking, each of which
   came down and lay still; and each preset on three lines in each breeze, in which the kite's middle never went under
-  the sky's buttons at 390 by 800 or 1280 by 800.
+  the sky's buttons at 390 by 800.
