@@ -17,6 +17,15 @@ pub fn open_field() -> BrowserTab {
   tab
 }
 
+pub fn open_touch_screen(width: Int, height: Int) -> BrowserTab {
+  tab = open_blank_tab()
+  tab.add_touch_screen()
+  tab.visit("/")
+  tab.resize(width, height)
+  tab.set_frame_rate(10)
+  tab
+}
+
 // A tab whose kite has finished climbing.
 pub fn open_steady() -> BrowserTab {
   tab = open_field()

@@ -1,5 +1,7 @@
 import test_tabs { BrowserTab, becomes_true, css, wait }
-import ./helpers { figure_in, holdup_in, mood_in, open_field, open_steady, text_of }
+import ./helpers {
+  figure_in, holdup_in, mood_in, open_field, open_steady, open_touch_screen, text_of,
+}
 
 with test_tabs
 
@@ -256,4 +258,46 @@ test "a slider that's reached by Tab keeps the arrows, even after the one before
   tab.press("down")
   expect slider_words(tab)[2] == "4 ribbons" and tab.is_focused("Tail")
   expect tab.attribute("Pause", "aria-pressed") == "true"
+}
+
+const opening_words: List<Text> = ["at the middle mark", "5 cm deep", "5 ribbons", "20 lengths"]
+
+// A phone's page, scrolled until `control` is low on the screen with room to scroll either way.
+fn open_scrolled_to(control: Str) -> BrowserTab {
+  tab = open_touch_screen(390, 800)
+  tab.scroll_by(css(".gauges"), 0.0, tab.bounding_box(control).y - 760.0)
+  tab
+}
+
+fn page_top(tab: BrowserTab) -> F64 { tab.bounding_box(css("main")).y }
+
+test "a swipe up or down from a slider only scrolls, and the kite flies as it would without it" {
+  set_time_limit(3m)
+  (slider, x) =
+    each(("Tail", 4.0), ("Bridle knot", 324.0), ("Bow of the spars", 324.0), (sliders[3], 324.0))
+  (swiped, left_alone) = (open_scrolled_to(slider), open_scrolled_to(slider))
+  top = page_top(swiped)
+  swiped.finger_down(slider, x, 12.0)
+  wait(500ms)
+  swiped.finger_move(slider, x, 12.0 + each(-100.0, 100.0))
+  swiped.finger_up()
+  wait(3s)
+  expect page_top(swiped) != top
+  expect slider_words(swiped) == opening_words and pressed(swiped) == ["Climber", "Steady"]
+  expect swiped.texts(css("dd")) == left_alone.texts(css("dd"))
+}
+
+test "a tap sets a slider, and a sideways drag sets it as it goes, unless it's interrupted" {
+  tab = open_scrolled_to("Tail")
+  tab.finger_down("Tail", 4.0, 12.0)
+  tab.finger_up()
+  expect slider_words(tab)[2] == "none"
+
+  tab.finger_down("Tail", 4.0, 12.0)
+  tab.finger_move("Tail", 354.0, 12.0)
+  expect slider_words(tab)[2] == "16 ribbons"
+  is_finished = each(true, false)
+  if is_finished { tab.finger_up() } else { tab.cancel_touch() }
+  expect slider_words(tab)[2] == if is_finished { "16 ribbons" } else { "none" }
+  expect tab.value("Tail") == if is_finished { "16" } else { "0" }
 }
