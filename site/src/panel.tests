@@ -1,7 +1,9 @@
+import sim { always }
 import test_tabs { BrowserTab, becomes_true, css, wait }
 import ./helpers {
   figure_in, holdup_in, mood_in, open_field, open_steady, open_touch_screen, text_of,
 }
+import ./paint/camera { Point }
 
 with test_tabs
 
@@ -262,10 +264,14 @@ test "a slider that's reached by Tab keeps the arrows, even after the one before
 
 const opening_words: List<Text> = ["at the middle mark", "5 cm deep", "5 ribbons", "20 lengths"]
 
-// A phone's page, scrolled until `control` is low on the screen with room to scroll either way.
+// Leaves a phone's page with `control` low on the screen, and room to scroll either way.
+fn scroll_to(tab: BrowserTab, control: Str) {
+  tab.scroll_by(css("#sky"), 0.0, tab.bounding_box(control).y - 770.0)
+}
+
 fn open_scrolled_to(control: Str) -> BrowserTab {
   tab = open_touch_screen(390, 800)
-  tab.scroll_by(css(".gauges"), 0.0, tab.bounding_box(control).y - 760.0)
+  scroll_to(tab, control)
   tab
 }
 
@@ -300,4 +306,60 @@ test "a tap sets a slider, and a sideways drag sets it as it goes, unless it's i
   if is_finished { tab.finger_up() } else { tab.cancel_touch() }
   expect slider_words(tab)[2] == if is_finished { "16 ribbons" } else { "none" }
   expect tab.value("Tail") == if is_finished { "16" } else { "0" }
+}
+
+// The flight hears of the panel only through these settings.
+fn is_as_it_opened(tab: BrowserTab) -> Bool {
+  slider_words(tab) == opening_words
+    and sliders.map(slider => tab.value(slider)) == ["0", "5", "5", "20"]
+    and pressed(tab) == ["Climber", "Steady"]
+}
+
+// Each is where a finger lands on a control, how far it wavers sideways, and where it then goes.
+const scrolls: List<(F64, F64, Point)> = [
+  (4.0, 0.0, Point { x: 0.0, y: -60.0 }),
+  (20.0, 14.0, Point { x: 14.0, y: 100.0 }),
+  (50.0, -9.0, Point { x: -40.0, y: -100.0 }),
+  (35.0, 0.0, Point { x: 90.0, y: -100.0 }),
+]
+
+test "wherever in the panel a scroll starts, and however it wavers, no setting changes at any moment" {
+  set_time_limit(5m)
+  control = each(sliders + [css("#bridle"), css(".slider span", text: "Tail"), "Dancer", "Fresh"])
+  tab = open_touch_screen(390, 800)
+  for (x, waver, end) in scrolls {
+    scroll_to(tab, control)
+    top = page_top(tab)
+    always(
+      () => is_as_it_opened(tab),
+      () => {
+        tab.finger_down(control, x, 12.0)
+        tab.finger_move(control, x + waver, 12.0)
+        wait(100ms)
+        tab.finger_move(control, x + end.x, 12.0 + end.y)
+        tab.finger_up()
+      },
+    )
+
+    expect page_top(tab) != top
+  }
+}
+
+test "a second finger that lands on a slider in the middle of a scroll changes nothing" {
+  slider = each(sliders)
+  tab = open_scrolled_to(slider)
+  top = page_top(tab)
+  always(
+    () => is_as_it_opened(tab),
+    () => {
+      tab.finger_down(slider, 100.0, 12.0)
+      tab.finger_move(slider, 100.0, -20.0)
+      tab.finger_down(slider, 300.0, 12.0, finger: 2)
+      tab.finger_up()
+      tab.finger_move(slider, 200.0, 12.0, finger: 2)
+      tab.finger_up(finger: 2)
+    },
+  )
+
+  expect page_top(tab) != top
 }
