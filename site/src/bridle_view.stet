@@ -3,36 +3,24 @@ import browser
 import ./field
 import ./paint/closeup
 import ./paint/pen { keep_painted }
+import ./rules/slide { Slide }
+import ./touch { is_page_scrolling }
 
 const pixels_a_centimeter = 2.0
 
-// Where the pointer and the knot were when a drag began.
-data Hold { pointer: Int, x: F64, knot: Int }
-
 pub view BridleView() {
-  var hold: Hold? = none
+  var slide = Slide()
 
-  fn grab(event: PointerEvent) {
-    if event.button == 0 and @hold is none {
-      @hold = Hold { pointer: event.id, x: event.x, knot: field.setup.trim.knot }
-    }
+  fn set(knot: Int?) {
+    if knot is some(chosen) { field.set_knot(chosen) }
   }
 
-  fn slide(event: PointerEvent) {
-    if @hold is some(hold) and hold.pointer == event.id {
-      centimeters = ((event.x - hold.x) / pixels_a_centimeter).round().to_int_clamped(-999, 999)
-      field.set_knot(hold.knot + centimeters)
-    }
-  }
-
-  fn let_go(event: PointerEvent) {
-    if @hold?.pointer == event.id { @hold = none }
-  }
-
-  // The browser cancels a touch that turns out to be a scroll, and that mustn't trim the kite.
-  fn put_back(event: PointerEvent) {
-    if @hold is some(hold) and hold.pointer == event.id { field.set_knot(hold.knot) }
-    let_go(event)
+  fn follow(event: PointerEvent) {
+    hold = @slide.hold_of(event) else return
+    pixels = event.client_x - hold.start.0
+    centimeters = (pixels / pixels_a_centimeter).round().to_int_clamped(-999, 999)
+    set(@slide.want(hold.before + centimeters))
+    set(@slide.move(event))
   }
 
   <figure class="closeup">
@@ -41,10 +29,11 @@ pub view BridleView() {
       role="img"
       aria-label="The kite and its bridle from the side, in the air that passes them"
       on.mount={await keep_painted(element, pen => closeup.paint(pen, field.outing.flight))}
-      on.pointerdown={grab(event)}
-      on.pointermove={slide(event)}
-      on.pointerup={let_go(event)}
-      on.pointercancel={put_back(event)}
+      on.pointerdown={@slide.press(event, field.setup.trim.knot)}
+      on.touchstart={if is_page_scrolling(event) { @slide.brake() }}
+      on.pointermove={follow(event)}
+      on.pointerup={set(@slide.lift(event))}
+      on.pointercancel={set(@slide.cancel(event))}
     ></canvas>
     <figcaption>
       if field.is_trim_unseen { "Unpause to see the new trim" } else { "Drag the gold knot" }

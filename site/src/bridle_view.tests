@@ -134,3 +134,11 @@ test "dragging the gold knot or bowing the spars in a pause says to unpause too"
 
   expect caption_in(tab) == "Unpause to see the new trim"
 }
+
+test "a nudge that's too short to tell from a scroll slides the knot when the finger lifts" {
+  tab = open_field()
+  tab.finger_down(css("#bridle"), 90.0, 120.0)
+  tab.finger_move(css("#bridle"), 96.0, 120.0)
+  tab.finger_up()
+  expect tab.value("Bridle knot") == "3"
+}

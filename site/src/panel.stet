@@ -4,9 +4,11 @@ import ./field
 import ./rules/air { Wind }
 import ./rules/flight { is_reel_wanted }
 import ./rules/line { fewest_in_air, total_lengths }
+import ./rules/slide { Slide }
 import ./rules/trim {
   Preset, deepest_bow, describe_bow, describe_knot, describe_tail, longest_slide, longest_tail,
 }
+import ./touch { is_still_touched, is_page_scrolling }
 
 pub view Panel() {
   <aside aria-label="Trim, line and wind">
@@ -98,9 +100,32 @@ view Winds() {
 }
 
 view Slider(label: Str, amount: Int, words: Str, least: Int, most: Int, on.slide: Int) {
+  var slide = Slide()
+  var is_touched = false
+
+  fn set(setting: Int?) {
+    if setting is some(chosen) { on.slide(chosen) }
+  }
+
+  // The browser moves a slider to any finger that lands on it, even in the middle of a scroll,
+  // when that finger sends no pointer events.
+  fn hear(setting: Int) {
+    if @slide.is_held() { set(@slide.want(setting)) } else if not @is_touched { set(setting) }
+  }
+
+  fn let_go(setting: Int?) {
+    set(setting)
+    field.free_arrows()
+  }
+
   // A swipe ends with no click. A tap, or a click on the label, moves the focus after its
   // pointerup.
-  <label class="slider" on.pointerup={field.free_arrows()} on.pointercancel={field.free_arrows()}>
+  <label
+    class="slider"
+    on.pointermove={set(@slide.move(event))}
+    on.pointerup={let_go(@slide.lift(event))}
+    on.pointercancel={let_go(@slide.cancel(event))}
+  >
     <span>{label}</span>
     <small>{words}</small>
     <input
@@ -110,7 +135,14 @@ view Slider(label: Str, amount: Int, words: Str, least: Int, most: Int, on.slide
       min={least}
       max={most}
       value={amount}
-      on.input={on.slide(value)}
+      on.pointerdown={@slide.press(event, amount)}
+      on.touchstart={
+        @is_touched = true
+        if is_page_scrolling(event) { @slide.brake() }
+      }
+      on.touchend={@is_touched = is_still_touched(event)}
+      on.touchcancel={@is_touched = is_still_touched(event)}
+      on.input={hear(value)}
       on.click={field.free_arrows()}
     />
   </label>

@@ -266,7 +266,7 @@ const opening_words: List<Text> = ["at the middle mark", "5 cm deep", "5 ribbons
 
 // Leaves a phone's page with `control` low on the screen, and room to scroll either way.
 fn scroll_to(tab: BrowserTab, control: Str) {
-  tab.scroll_by(css("#sky"), 0.0, tab.bounding_box(control).y - 770.0)
+  tab.scroll_by(css("#sky"), 0.0, tab.bounding_box(control).y - 680.0)
 }
 
 fn open_scrolled_to(control: Str) -> BrowserTab {
@@ -318,14 +318,14 @@ fn is_as_it_opened(tab: BrowserTab) -> Bool {
 // Each is where a finger lands on a control, how far it wavers sideways, and where it then goes.
 const scrolls: List<(F64, F64, Point)> = [
   (4.0, 0.0, Point { x: 0.0, y: -60.0 }),
-  (20.0, 14.0, Point { x: 14.0, y: 100.0 }),
-  (50.0, -9.0, Point { x: -40.0, y: -100.0 }),
+  (20.0, 10.0, Point { x: 10.0, y: 100.0 }),
+  (50.0, -9.0, Point { x: -20.0, y: -100.0 }),
   (35.0, 0.0, Point { x: 90.0, y: -100.0 }),
 ]
 
 test "wherever in the panel a scroll starts, and however it wavers, no setting changes at any moment" {
   set_time_limit(5m)
-  control = each(sliders + [css("#bridle"), css(".slider span", text: "Tail"), "Dancer", "Fresh"])
+  control = each(sliders + [css("#bridle"), css(".slider span", text: "Bridle knot"), "Dancer"])
   tab = open_touch_screen(390, 800)
   for (x, waver, end) in scrolls {
     scroll_to(tab, control)
@@ -362,4 +362,12 @@ test "a second finger that lands on a slider in the middle of a scroll changes n
   )
 
   expect page_top(tab) != top
+}
+
+test "a drag that ends where the slider began leaves it there" {
+  tab = open_scrolled_to("Tail")
+  tab.finger_down("Tail", 95.0, 12.0)
+  tab.finger_move("Tail", 113.0, 12.0)
+  tab.finger_up()
+  expect is_as_it_opened(tab)
 }

@@ -1,0 +1,92 @@
+// Turns a pointer on a slider, or in the close-up, into a setting. A finger that lands there may be
+// about to scroll the page, so nothing is set until it has gone sideways or been lifted. A method
+// that returns a number is saying to set that now.
+
+// In pixels. A browser has chosen whether to scroll by the time that a finger has gone this far.
+const scroll_slop = 16.0
+
+// A finger that's `braking` landed on a page that was still scrolling, so lifting it is no tap.
+pub type Stage = undecided | braking | dragging
+
+// `start` and `before` are where the pointer and the setting were when it was pressed.
+pub data Hold { pointer: Int, start: (F64, F64), before: Int, wanted: Int, stage: Stage }
+
+pub type Slide { hold: Hold? = none }
+
+pub fn Slide.new() -> Slide { Slide {} }
+
+pub fn Slide.is_held(self) -> Bool { @hold is not none }
+
+// Only the first pointer counts. A mouse can't scroll the page, so it's dragging from the start.
+pub fn Slide.press(edit self, event: PointerEvent, setting: Int) {
+  claim if event.touch or event.pen { is_dragging(self) == is_dragging(old self) }
+
+  if event.button != 0 or @is_held() { return }
+  @hold = Hold {
+    pointer: event.id,
+    start: (event.client_x, event.client_y),
+    before: setting,
+    wanted: setting,
+    stage: if event.touch or event.pen { :undecided } else { :dragging },
+  }
+}
+
+pub fn Slide.brake(edit self) {
+  claim is_dragging(self) == is_dragging(old self)
+
+  if edit @hold is some(hold) and hold.stage == :undecided { hold.stage = :braking }
+}
+
+pub fn Slide.move(edit self, event: PointerEvent) -> Int? {
+  claim if not is_dragging(self) { result is none }
+  claim if is_dragging(self) and not is_dragging(old self) {
+    (old @hold) is some(hold)
+      and (event.client_x - hold.start.0).abs() > (event.client_y - hold.start.1).abs()
+  }
+
+  hold = try @hold_of(event)
+  (across, down) = (event.client_x - hold.start.0, event.client_y - hold.start.1)
+  is_sideways = across.abs() > down.abs() and across.hypot(down) > scroll_slop
+  if hold.stage == :dragging or not is_sideways { return none }
+  @hold = Hold { ..hold, stage: :dragging }
+  hold.wanted
+}
+
+// Call this with the setting that the pointer is at.
+pub fn Slide.want(edit self, setting: Int) -> Int? {
+  claim result == if is_dragging(self) { some(setting) } else { none }
+  claim is_dragging(self) == is_dragging(old self)
+
+  if edit @hold is some(hold) {
+    hold.wanted = setting
+    if hold.stage == :dragging { return setting }
+  }
+
+  none
+}
+
+pub fn Slide.lift(edit self, event: PointerEvent) -> Int? {
+  hold = try @hold_of(event)
+  @hold = none
+  if hold.stage == :undecided and hold.wanted != hold.before { hold.wanted } else { none }
+}
+
+// The browser cancels a pointer that turns out to be a scroll, or that's interrupted.
+pub fn Slide.cancel(edit self, event: PointerEvent) -> Int? {
+  claim result
+    == if is_dragging(old self) and old @hold?.pointer == event.id {
+      old @hold?.before
+    } else {
+      none
+    }
+
+  hold = try @hold_of(event)
+  @hold = none
+  if hold.stage == :dragging { hold.before } else { none }
+}
+
+pub fn Slide.hold_of(self, event: PointerEvent) -> Hold? {
+  if @hold?.pointer == event.id { @hold } else { none }
+}
+
+spec fn is_dragging(slide: Slide) -> Bool { slide.hold?.stage == :dragging }
