@@ -1,6 +1,6 @@
 // These read the picture back. To know where to look, they fly the same flight without a page.
 import test_tabs { BrowserTab, TestColor, becomes_true, css, wait }
-import ./helpers { Twin, open_field, open_steady, wild }
+import ./helpers { Twin, is_paused, open_field, open_steady, open_touch_screen, wild }
 import ./paint/camera { Camera, Frame, Lens, Point, rightward }
 import ./paint/pen { scatter }
 import ./rules/bridle { Leg }
@@ -282,4 +282,19 @@ test "in still air, a gust bends the grass while it lasts, and carries the speck
   twin.fly(35)
   expect greens_along(twin, row) == standing
   expect specks_after(twin, 11.46) >= 5 and specks_after(twin, 0.0) == 0
+}
+
+// Unlike `tap`, this doesn't scroll, and touches whatever is on top.
+fn tap_middle_of(tab: BrowserTab, button: Str) {
+  box = tab.bounding_box(button)
+  tab.finger_down(css("main"), box.x + box.width / 2.0, box.y + box.height / 2.0)
+  tab.finger_up()
+}
+
+test "on a phone that's held sideways, a tap on Pause pauses and one on Hum turns it on" {
+  set_time_limit(2m)
+  (width, height) = each((915, 412), (932, 430), (915, 356), (844, 390))
+  tab = open_touch_screen(width, height)
+  for button in ["Pause", "Hum"] { tap_middle_of(tab, button) }
+  expect is_paused(tab) and tab.attribute("Hum", "aria-pressed") == "true"
 }
