@@ -298,3 +298,33 @@ test "on a phone that's held sideways, a tap on Pause pauses and one on Hum turn
   for button in ["Pause", "Hum"] { tap_middle_of(tab, button) }
   expect is_paused(tab) and tab.attribute("Hum", "aria-pressed") == "true"
 }
+
+// These have both sides of each size at which the layout changes.
+const window_widths = [340, 383, 384, 671, 672, 844, 895, 896, 1023, 1024, 1151, 1152, 1920]
+const window_heights = [340, 412, 479, 480, 527, 528, 800]
+
+test "in any window from 340 pixels each way, every button in the sky is whole and uncovered" {
+  set_time_limit(5m)
+  tab = if each(true, false) { open_touch_screen(1280, 800) } else { open_field() }
+  tab.click("Still")
+  expect becomes_true(30s, () => tab.is_visible("Launch again"))
+  var hidden = List<(Int, Int)>()
+  for width in window_widths {
+    for height in window_heights {
+      tab.resize(width, height)
+      if not shows_every_button(tab, F64(width), F64(height)) { hidden.push((width, height)) }
+    }
+  }
+
+  expect hidden == []
+}
+
+fn shows_every_button(tab: BrowserTab, width: F64, height: F64) -> Bool {
+  buttons = tab.bounding_boxes(css(".toolbar button, .launch"))
+  parts = tab.bounding_boxes(css(".toolbar button, .launch, .footing, .gauges, aside"))
+  buttons.size == 6 and buttons.all(box => {
+    0.0 <= box.x <= width - box.width
+      and 0.0 <= box.y <= height - box.height
+      and parts.filter(part => part.overlaps(box)) == [box]
+  })
+}
