@@ -116,7 +116,7 @@ aside button[aria-pressed="true"] { color: var(--paper); background: var(--ink);
 }
 
 /* Where the field is too narrow for them all, the times and the launch get a row of their own. */
-@media (width < 42rem), (56rem <= width < 64rem) {
+@media (width < 42rem), (56rem <= width < 64rem) and (height >= 33rem) {
   :root { --footing: 5.75rem }
   .footing { display: grid; grid-template-columns: auto minmax(0, 1fr); align-content: center }
   .footing .by-hand { grid-area: 2 / 1 }
@@ -129,7 +129,7 @@ aside button[aria-pressed="true"] { color: var(--paper); background: var(--ink);
 }
 
 /* On a narrow one the field stays in view, and the controls scroll under it. */
-@media (width < 56rem) {
+@media (width < 56rem), (width < 72rem) and (height < 33rem) {
   html { scroll-padding-top: calc(52svh + var(--footing)) }
   main { display: block; height: auto }
   .stage { position: sticky; top: 0; z-index: 1; height: calc(50svh + var(--footing)) }
@@ -144,8 +144,9 @@ aside button[aria-pressed="true"] { color: var(--paper); background: var(--ink);
   aside { padding-inline: 1rem; border-left: 0; border-top: 1px solid var(--rule) }
 }
 
-/* A phone on its side has no height to spare, so the field and the controls scroll together. */
-@media (width < 56rem) and (height < 30rem) {
+/* A phone on its side has no height to spare, so the field and the controls scroll together. In
+   the other layouts, a window this low would leave too little sky for the toolbar's column. */
+@media (width < 72rem) and (height < 33rem) {
   html { scroll-padding-top: 0 }
   .stage { position: relative; height: calc(82svh + var(--footing)) }
 }
