@@ -273,3 +273,20 @@ test "a flyer who stands while the wind dies is told to run" {
   expect mood_in(tab) == "Stalled"
   expect advice_in(tab) == "Too little air is passing it. Run, to make your own wind."
 }
+
+test "after a hard crash on a short line, the height never reads over 3 m" {
+  set_time_limit(2m)
+  (preset, wind, aloft) = each(("Nodder", "Steady", "10 s"), ("Rascal", "Fresh", "8 s"))
+  tab = open_field()
+  for button in [preset, wind] { tab.click(button) }
+  tab.type("Line to let out", "10")
+  tab.click("Launch by hand")
+  wait(3s)
+  tab.click("Run")
+  expect becomes_true(30s, () => tab.is_visible("Launch again"))
+  expect text_of(tab, "#aloft") == aloft
+  for _ in 0..30 {
+    wait(200ms)
+    expect figure_in(tab, "#height") <= 3
+  }
+}
