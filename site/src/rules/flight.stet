@@ -76,6 +76,9 @@ pub type Flight {
 }
   claim if @is_down { @runner.pace == :stand and not @is_held }
 
+  // However it crashed and whatever is done, a kite that's down is never over 1 m off the grass.
+  claim if @is_down { not (lowest_height(@disk) > 1.0) }
+
   // Whatever is done to a flight, it never starts two gusts less than 10 s apart.
   claim every pub method { keeps_gusts_apart(old self, self) }
 

@@ -554,3 +554,48 @@ test "a gust doesn't make the friend let go, on any line, in any wind" {
   fly(edit flight, 10.0, setup)
   expect flight.is_held
 }
+
+// Launches by hand and runs, and lets the wind die if that hasn't crashed it in twenty seconds.
+fn crashed(setup: Setup) -> Flight {
+  var flight = Flight.held(setup)
+  fly(edit flight, 3.0, setup)
+  flight.choose_pace(:run)
+  while not flight.is_down {
+    flight.advance(
+      if flight.seconds() < 23.0 { setup } else { Setup { ..setup, wind: :still } },
+      Reach(),
+    )
+  }
+
+  flight
+}
+
+// Every tick has to keep the rim low, and move the kite by about its own speed.
+fn tumble(edit flight: Flight, ticks: Int, setup: Setup, reach: Reach = Reach()) {
+  for _ in 0..ticks {
+    before = flight.disk
+    flight.advance(setup, reach)
+    kite = flight.disk
+    expect kite.position.y <= 1.0 or lowest_of_rim(kite) <= 1.0
+    expect (kite.position - before.position - kite.velocity * tick).length() < 0.05
+    expect (kite.velocity - before.velocity).length() < 15.0
+    expect kite.position != before.position or kite.back.y.abs() > 0.99
+  }
+}
+
+test "however it crashes and whatever is then done, a kite stays low, topples and settles" (
+  first: Setup,
+  moves: List<(Setup, Tenths, Tenths)>,
+) {
+  set_time_limit(5m)
+  setup = Setup { ..first, lengths: each(10, first.lengths) }
+  var flight = crashed(setup)
+  for (next, pull, step) in moves {
+    flight.start_gust()
+    tumble(edit flight, 150, next, Reach(pull: F64(pull) / 10.0, step: F64(step) / 10.0))
+  }
+
+  tumble(edit flight, 25 * 300, Setup { ..setup, lengths: 40 })
+  expect flight.disk.position.y.abs() < 0.1 and flight.disk.back.y.abs() > 0.99
+  expect flight.disk.velocity.length() < 0.1
+}
