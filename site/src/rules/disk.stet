@@ -69,6 +69,15 @@ pub fn Disk.advance(edit self, outside: Load) {
   @nose = (@nose + @spin.cross(@nose) * tick).flattened(@back).direction()
 }
 
+// Jerks the point at `arm` straight down, just hard enough to stop it if it's rising.
+pub fn Disk.stop_rising(edit self, arm: Vector) {
+  lever = arm.cross(Vector { y: 1.0 })
+  rise = max(@velocity.y + @spin.dot(lever), 0.0)
+  impulse = rise / (1.0 / mass + lever.dot(lever) / inertia)
+  @velocity.y -= impulse / mass
+  @spin -= lever * (impulse / inertia)
+}
+
 test "a pull on the nose turns the disk, which keeps its shape" {
   var disk = Disk.pitched(Vector {}, 0.0)
   for _ in 0..100 {
@@ -104,4 +113,18 @@ test "a lift at the nose raises the disk by its mass, and turns it by its inerti
   // Its weight of 19.4 N hangs 0.495 m behind the middle, which raises the nose too.
   expect (disk.velocity / tick - Vector { y: (30.0 - 19.4) / 7.35 }).length() < 1e-9
   expect (disk.spin / tick - Vector { x: (60.0 + 19.4 * 0.495) / 7.2 }).length() < 1e-9
+}
+
+test "a point that's stopped from rising leaves the rest to swing on, and a falling one is let be" {
+  rising = Disk { ..Disk.pitched(Vector {}, 0.5), velocity: Vector { x: 2.0, y: 5.0 } }
+  var disk = copy rising
+  tail = Vector { y: -radius }
+  disk.stop_rising(disk.arm_to(tail))
+  expect disk.bead_at(tail).velocity.y.abs() < 1e-12
+  expect disk.velocity.x == 2.0 and 0.0 < disk.velocity.y < 5.0
+
+  falling = Disk { ..rising, velocity: Vector { y: -5.0 } }
+  disk = copy falling
+  disk.stop_rising(disk.arm_to(tail))
+  expect disk == falling
 }

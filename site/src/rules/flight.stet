@@ -29,6 +29,9 @@ const release_pull = 60.0
 const grass_stiffness = 500.0
 const grass_damping = 12.0
 
+// The meters by which a kite that's down can clear the grass.
+const highest_hop = 0.9
+
 // From this many degrees to the air, the flyer takes the kite to be on the brink of a stall.
 const brink_angle = 22.0
 
@@ -77,7 +80,7 @@ pub type Flight {
   claim if @is_down { @runner.pace == :stand and not @is_held }
 
   // However it crashed and whatever is done, a kite that's down is never over 1 m off the grass.
-  claim if @is_down { not (lowest_height(@disk) > 1.0) }
+  claim if @is_down { not clears_grass_by(@disk, 1.0) }
 
   // Whatever is done to a flight, it never starts two gusts less than 10 s apart.
   claim every pub method { keeps_gusts_apart(old self, self) }
@@ -242,8 +245,8 @@ pub fn Flight.advance(edit self, setup: Setup, reach: Reach) {
     identical(@hand, hand.moved(old @hand, @runner.footing(), reach, end.pull.force))
   }
 
-  // Once it's let go, the kite is moved by the air, the cords that are taut and its tail, and by
-  // nothing else.
+  // Once it's let go, the kite is moved by the air or the grass, the cords that are taut and its
+  // tail, and by nothing else.
   claim last Tail.advance(_, tied_to, _, _) returned from_tail
     and identical(tied_to, old @disk)
     and (old @is_held
@@ -278,6 +281,7 @@ pub fn Flight.advance(edit self, setup: Setup, reach: Reach) {
     if @line.pull_at_kite().tension > release_pull { @is_held = false }
   } else {
     @disk.advance(load)
+    if @is_down { snag(edit @disk) }
     @is_down = @is_down or lowest_height(@disk) <= 0.0
     if @is_down { @runner.choose(:stand) } else { @ticks_aloft += 1 }
   }
@@ -289,6 +293,7 @@ fn Flight.follow(edit self, setup: Setup) {
   claim identical(@disk, old @disk) and identical(@line.knot(), old @line.knot())
   claim @trim == setup.trim and @is_down == old @is_down and @is_held == old @is_held
   claim identical(@hand, old @hand) and identical(@runner, old @runner)
+  claim any end in (old @line.in_air)[..2] { identical(@line.pull_at_hand(), end.pull) }
   claim @ticks_aloft == old @ticks_aloft and @ticks == old @ticks
   claim identical(@air, air_after_tick(old @air, old @trim, setup))
   claim if old @air.speed == 0.0 and setup.wind == :still { @air.speed == 0.0 }
@@ -346,7 +351,14 @@ fn Flight.is_climber_at_risk(self) -> Bool {
 }
 
 // The height of the lowest point of the rim.
-fn lowest_height(disk: Disk) -> F64 { disk.position.y - radius * disk.back.x.hypot(disk.back.z) }
+fn lowest_height(disk: Disk) -> F64 {
+  claim if result <= 0.0 { not clears_grass_by(disk, 1.0) }
+
+  disk.position.y - rim_drop(disk)
+}
+
+// How far that is below the middle.
+fn rim_drop(disk: Disk) -> F64 { radius * disk.back.x.hypot(disk.back.z) }
 
 // A kite that's down is out of the wind. It topples, and comes to rest on eight points of its rim.
 fn grass_load(disk: Disk) -> Load {
@@ -361,6 +373,23 @@ fn grass_load(disk: Disk) -> Load {
   }
 
   load
+}
+
+// With no air to slow it, a hard crash or a stretched line would throw the kite high. So the grass
+// catches the lowest point of its rim at the top of a hop, and the rest topples on about that.
+fn snag(edit disk: Disk) {
+  claim not clears_grass_by(disk, 1.0)
+  claim clears_grass_by(old disk, 0.9) or identical(disk, old disk)
+
+  highest = highest_hop + rim_drop(disk)
+  if disk.position.y > highest {
+    disk.position.y = highest
+    disk.stop_rising(Vector { y: -1.0 }.flattened(disk.back).direction() * radius)
+  }
+}
+
+spec fn clears_grass_by(disk: Disk, meters: F64) -> Bool {
+  disk.position.y > meters + rim_drop(disk)
 }
 
 spec fn has_turned(before: Line, after: Line) -> Bool {
@@ -426,5 +455,6 @@ spec fn kite_after_tick(
   load.add(force_if_taut(before, bridle, :lower), kite.arm_to(Leg.lower.anchor))
   load.add(from_tail, kite.arm_to(tail_root))
   kite.advance(load)
+  if before.is_down { snag(edit kite) }
   kite
 }

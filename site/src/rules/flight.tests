@@ -570,14 +570,16 @@ fn crashed(setup: Setup) -> Flight {
   flight
 }
 
-// Every tick has to keep the rim low, and move the kite by about its own speed.
+// Every tick has to keep the rim low, and may take back no more than that tick's own motion.
 fn tumble(edit flight: Flight, ticks: Int, setup: Setup, reach: Reach = Reach()) {
   for _ in 0..ticks {
     before = flight.disk
     flight.advance(setup, reach)
     kite = flight.disk
     expect kite.position.y <= 1.0 or lowest_of_rim(kite) <= 1.0
-    expect (kite.position - before.position - kite.velocity * tick).length() < 0.05
+    rim_speed = before.velocity.length() + 2.0 * before.spin.length()
+    expect (kite.position - before.position - kite.velocity * tick).length()
+      < rim_speed * tick + 0.001
     expect (kite.velocity - before.velocity).length() < 15.0
     expect kite.position != before.position or kite.back.y.abs() > 0.99
   }
@@ -597,5 +599,8 @@ test "however it crashes and whatever is then done, a kite stays low, topples an
 
   tumble(edit flight, 25 * 300, Setup { ..setup, lengths: 40 })
   expect flight.disk.position.y.abs() < 0.1 and flight.disk.back.y.abs() > 0.99
-  expect flight.disk.velocity.length() < 0.1
+
+  // Its tail or its line may still be dragging it slowly over the grass.
+  expect flight.disk.velocity.y.abs() < 0.01
+    and flight.disk.spin.flattened(flight.disk.back).length() < 0.01
 }
