@@ -1,5 +1,5 @@
 // These read the picture back. To know where to look, they fly the same flight without a page.
-import test_tabs { BrowserTab, TestColor, becomes_true, css, wait }
+import test_tabs { BrowserTab, TestColor, becomes_true, css, role, wait }
 import ./helpers { Twin, is_paused, open_field, open_steady, open_touch_screen, wild }
 import ./paint/camera { Camera, Frame, Lens, Point, rightward }
 import ./paint/pen { scatter }
@@ -327,4 +327,29 @@ fn shows_every_button(tab: BrowserTab, width: F64, height: F64) -> Bool {
       and 0.0 <= box.y <= height - box.height
       and parts.filter(part => part.overlaps(box)) == [box]
   })
+}
+
+// Unlike `hover`, this goes there whatever is on top.
+fn point_at_middle_of(tab: BrowserTab, button: Str) {
+  box = tab.bounding_box(button)
+  tab.point_at(css("main"), box.x + box.width / 2.0, box.y + box.height / 2.0)
+}
+
+test "one click presses a button that another's tooltip was covering" {
+  (width, height, from, to) =
+    each((1280, 800, "Gust", "Pause"), (1280, 800, "Tug", "Slow"), (1024, 768, "Tug", "Gust"))
+  tab = open_field()
+  tab.resize(width, height)
+  tab.hover(from)
+  wait(500ms)
+  expect tab.bounding_box(role(:tooltip)).overlaps(tab.bounding_box(to))
+  point_at_middle_of(tab, to)
+  wait(1s)
+  tab.pointer_down()
+  tab.pointer_up()
+  expect if to == "Gust" {
+    tab.is_disabled(to)
+  } else {
+    tab.attribute(to, "aria-pressed") == "true"
+  }
 }
