@@ -353,3 +353,35 @@ test "one click presses a button that another's tooltip was covering" {
     tab.attribute(to, "aria-pressed") == "true"
   }
 }
+
+const tool_labels: List<Text> = ["Tug", "Gust", "Slow", "Pause", "Hum"]
+
+fn tips_of(tab: BrowserTab, control: Str) -> List<Text> {
+  if tab.attribute(control, "data-tip") is some(tip) { [tip] } else { [] }
+}
+
+test "each tool has its tooltip, which lets the mouse through and gives way to any other control" {
+  set_time_limit(5m)
+  (width, height) = each((1280, 800), (1024, 768))
+  is_by_keyboard = each(false, true)
+  tab = open_field()
+  tab.resize(width, height)
+  for tool in tool_labels {
+    for control in tool_labels.filter(other => other != tool) + ["Nodder", "Tail", "Run"] {
+      tab.focus(tool)
+      if is_by_keyboard {
+        for key in ["tab", "shift+tab"] { tab.press(key) }
+      } else {
+        tab.hover(tool)
+      }
+
+      wait(400ms)
+      expect tab.count(role(:tooltip)) == 1 and tab.texts(role(:tooltip)) == tips_of(tab, tool)
+
+      // This step fails if anything is in the way.
+      tab.point_at(control, 20.0, 12.0)
+      wait(400ms)
+      expect tab.texts(role(:tooltip)) == tips_of(tab, control)
+    }
+  }
+}
