@@ -40,6 +40,10 @@ main {
 .toolbar button[aria-pressed="true"] { color: var(--ink); background: var(--paper) }
 .launch { position: absolute; top: 50%; left: 50%; translate: -50% -50%; padding: 0.7rem 1.4rem; height: auto; font-size: 1.1rem }
 
+/* A tooltip lies over the next buttons, and mustn't keep the mouse from them. */
+.tip { pointer-events: none }
+.tipless .tip { visibility: hidden }
+
 /* The grass runs on below the picture, so that these controls can never cover the flyer or the kite. */
 .footing { position: absolute; inset: auto 0 0; display: flex; gap: 0.4rem 1.25rem; align-items: center; height: var(--footing); padding-inline: 1.5rem; background: linear-gradient(#5d8543, #3f6633 0.7rem, #35592d); user-select: none }
 .footing button { color: var(--paper); background: rgb(15 40 20 / 0.4); border-color: transparent; border-radius: 2rem; box-shadow: none; touch-action: manipulation }

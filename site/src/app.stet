@@ -1,3 +1,4 @@
+import browser
 import widgets/tooltips
 import ./field
 import ./gauges { Gauges }
@@ -11,15 +12,26 @@ with Speaker = BrowserSpeaker {}
 claim never uses Storage
 
 view Page() {
+  // Left to itself, a tooltip that the keyboard brought up gives way only to another tooltip.
+  var is_tip_hidden = false
+
   <main
     class="light"
+    class.tipless={@is_tip_hidden}
     on.keydown={field.press_key(event)}
     on.keyup={field.release_key(event)}
     on.mouseup={field.free_space_bar()}
+    on.pointerover={@is_tip_hidden = is_on_tipless_control(event)}
+    on.focusin={@is_tip_hidden = false}
   >
     <Stage/>
     <Gauges/>
     <Panel/>
-    <tooltips.Tooltips/>
+    <tooltips.Tooltips popup_class="tip"/>
   </main>
+}
+
+fn is_on_tipless_control(event: PointerEvent) -> Bool {
+  target = browser.event_of(event.handle)?.target?.as<Element>()
+  target?.closest("button:not([data-tip]), .slider, #bridle") is not none
 }

@@ -366,6 +366,7 @@ test "each tool has its tooltip, which lets the mouse through and gives way to a
   is_by_keyboard = each(false, true)
   tab = open_field()
   tab.resize(width, height)
+  tab.set_frame_rate(1)
   for tool in tool_labels {
     for control in tool_labels.filter(other => other != tool) + ["Nodder", "Tail", "Run"] {
       tab.focus(tool)
