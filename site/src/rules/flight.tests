@@ -604,3 +604,26 @@ test "however it crashes and whatever is then done, a kite stays low, topples an
   expect flight.disk.velocity.y.abs() < 0.01
     and flight.disk.spin.flattened(flight.disk.back).length() < 0.01
 }
+
+test "a climber in a fresh wind stays up when the reel is turned back and forth on a short line" {
+  set_time_limit(3m)
+
+  // Each step is the lengths that are asked for, and the seconds until the next.
+  steps: List<(Lengths, F64)> = each(
+    [(20, 1.0), (10, 4.0), (20, 60.0)],
+    [(20, 1.0), (10, 4.0), (20, 4.0), (10, 4.0), (20, 2.0), (10, 60.0)],
+  )
+  short = Setup { wind: :fresh, lengths: 10 }
+  var waiting = Flight(Setup {}), crashing_waits = List<Int>()
+  fly(edit waiting, 1.0, Setup {})
+  fly(edit waiting, 20.0, short)
+  for first_wait in 20..120 {
+    var flight = copy waiting
+    for (lengths, seconds) in steps { fly(edit flight, seconds, Setup { ..short, lengths }) }
+    if flight.is_down { crashing_waits.push(first_wait) }
+    expect flight.is_down or flight.line.in_air.size == steps[steps.size - 1].0
+    fly(edit waiting, 1.0, short)
+  }
+
+  expect crashing_waits == []
+}
