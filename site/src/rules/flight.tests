@@ -627,3 +627,39 @@ test "a climber in a fresh wind stays up when the reel is turned back and forth 
 
   expect crashing_waits == []
 }
+
+// The lowest that the rim comes in the next five seconds, if the line is then wound right in.
+fn lowest_to_come(flight: Flight, wind: Wind) -> F64 {
+  var ahead = copy flight, lowest = lowest_height(flight.disk)
+  for _ in 0..5 * 300 {
+    ahead.advance(Setup { wind, lengths: 10 }, Reach())
+    lowest = min(lowest, lowest_height(ahead.disk))
+  }
+
+  lowest
+}
+
+// Random reeling almost never hits the rhythm of a swoop. So each second this tries the reel both
+// ways, and goes on with the few flights that are headed lowest.
+test "in any breeze, a climber stays up for a flyer who's searching for a way to reel it down" {
+  set_time_limit(5m)
+  wind = each(Wind.light, Wind.steady, Wind.fresh)
+  var start = Flight(Setup { wind })
+  fly(edit start, each(25.0, 40.0), Setup { wind, lengths: 10 })
+  var flights: List<Flight> = [start]
+  for _ in 0..60 {
+    var tries = List<(F64, Flight)>()
+    for flight in flights {
+      for setup in [Setup { wind, lengths: 10 }, Setup { wind, lengths: 40 }] {
+        var tried = copy flight
+        fly(edit tried, 1.0, setup)
+        tries.push((lowest_to_come(tried, wind), tried))
+      }
+    }
+
+    tries.sort_with((one, other) => one.0 < other.0)
+    expect tries[0].0 > 0.0
+    tries.truncate(8)
+    flights = tries.map(tried => tried.1)
+  }
+}
