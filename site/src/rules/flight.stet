@@ -35,11 +35,8 @@ const highest_hop = 0.9
 // From this many degrees to the air, the flyer takes the kite to be on the brink of a stall.
 const brink_angle = 22.0
 
-// On a short line, a kite is at risk while it's darting or low. The units are lengths, meters a
-// second and meters.
+// On fewer lengths than this, a kite has no room to recover from a swoop.
 const short_line = 16
-const darting_speed = 2.5
-const low_height = 12.0
 
 // The reel's three paces, as the ticks that it takes for each notch.
 const full_pace = 1
@@ -223,6 +220,12 @@ pub fn Flight.advance(edit self, setup: Setup, reach: Reach) {
     @line.notches_in_air() == old @line.notches_in_air() + 1
   }
 
+  // In a breeze, a climber that's up on under sixteen lengths is never reeled any faster than that.
+  spec is_short_climber = old @trim == Trim {} and old @line.in_air.size < 16
+  claim if is_short_climber and setup.wind != :still and not old @is_down {
+    old @ticks_since_notch >= 9 or not has_turned(old @line, @line)
+  }
+
   // Line that's wanted either comes or is counted as waiting, and nothing else is.
   spec in_air = old @line.in_air.size
   spec is_wanting = if old @is_held { in_air != setup.lengths } else { in_air < setup.lengths }
@@ -341,13 +344,10 @@ fn Flight.reel_pace(self, setup: Setup) -> Int {
   if @airflow().angle.abs() > brink_angle { creeping_pace } else { full_pace }
 }
 
-// Reeling would feed its swoop or surge, and it has no room to recover. Other trims are meant to
-// dart, and take that risk so as not to have a slow reel. Keeping up with the flyer isn't darting.
+// Reeling faster, even just at the slow turns of its swoop, can feed that until it crashes. Other
+// trims are meant to dart, and take that risk so as not to have a slow reel.
 fn Flight.is_climber_at_risk(self) -> Bool {
-  speed = (@disk.velocity - @runner.footing().velocity).length()
-  @trim == Preset.climber.trim
-    and @line.in_air.size < short_line
-    and (speed > darting_speed or @disk.position.y < low_height)
+  @trim == Preset.climber.trim and @line.in_air.size < short_line
 }
 
 // The height of the lowest point of the rim.

@@ -124,6 +124,15 @@ test "ten lengths come in over five seconds in still air, and over fifteen in a 
   expect flight.line.in_air.size == 30
 }
 
+test "a climber's fifteenth length takes five seconds to come in, but only in a breeze" {
+  wind = each(Wind.all)
+  var flight = Flight(Setup { wind, lengths: 15 })
+  fly(edit flight, (if wind == :still { 0.5 } else { 5.0 }) - tick, Setup { wind, lengths: 14 })
+  expect flight.line.in_air.size == 15
+  fly(edit flight, tick, Setup { wind, lengths: 14 })
+  expect flight.line.in_air.size == 14
+}
+
 test "a dancer that's swooping on a short line is reeled in no slower for it" {
   dancing = Setup { trim: Preset.dancer.trim, lengths: 15 }
   var flight = settled(dancing)
@@ -263,33 +272,42 @@ test "a climber that's low in a light wind stays up when it's reeled at the turn
 }
 
 // Where the kite is after a pull, a step aside and some reeling.
-fn place_after_handling(setup: Setup) -> Vector {
+fn place_after_handling(setup: Setup, shortest: Lengths) -> Vector {
   var flight = Flight(setup)
   fly(edit flight, 6.0, setup)
   fly(edit flight, 1.0, setup, Reach(pull: 1.0, step: -0.5))
-  fly(edit flight, 9.0, Setup { ..setup, lengths: 11 })
+  fly(edit flight, 9.0, Setup { ..setup, lengths: shortest })
   fly(edit flight, 9.0, Setup { ..setup, lengths: 30 })
   flight.disk.position
 }
 
-test "a flyer who stands gets the very flight that was recorded before anyone could run" {
-  (setup, x, y, z) = each(
-    (Setup {}, -0.8945555239267816, 17.19833118600979, 20.711919398731045),
+test "a flyer who stands gets the very flight that was recorded from an earlier program" {
+  (setup, shortest, x, y, z) = each(
+    (Setup {}, 16, -0.5339498681228699, 19.059751766418934, 24.061041313571607),
     (
-      Setup { wind: :light, lengths: 12 },
-      0.24818246660369667,
-      13.117458317051247,
-      13.675805843395501,
+      Setup { wind: :light, lengths: 17 },
+      16,
+      -0.17583157486399373,
+      6.197641020097249,
+      19.473051780193295,
+    ),
+    (
+      Setup { wind: :light, lengths: 12, trim: Trim { bow: 6 } },
+      11,
+      -0.3912305325662043,
+      7.432384529877936,
+      16.368763425130535,
     ),
     (
       Setup { wind: :fresh, trim: Preset.dancer.trim },
+      11,
       -4.30540668818159,
       20.650157975355445,
       28.0048160523431,
     ),
-    (Setup { wind: :still }, -1.8729330593529334, -0.004848735519609598, 12.334922970306865),
+    (Setup { wind: :still }, 11, -1.8729330593529334, -0.004848735519609598, 12.334922970306865),
   )
-  expect place_after_handling(setup) == Vector { x, y, z }
+  expect place_after_handling(setup, shortest) == Vector { x, y, z }
 }
 
 test "a run reaches the kite as late as a tug does, and never changes the wind" {
@@ -311,7 +329,7 @@ test "a run reaches the kite as late as a tug does, and never changes the wind" 
 }
 
 test "on the move, the hand keeps its reach and the reel keeps its pace" {
-  short = Setup { wind: :light, lengths: 15 }
+  short = Setup { wind: :light, lengths: 16 }
   var flight = Flight(short)
   flight.choose_pace(:run)
   fly(edit flight, 12.0, short, Reach(pull: 1.0, step: 1.0))
@@ -319,8 +337,8 @@ test "on the move, the hand keeps its reach and the reel keeps its pace" {
   reached = flight.hand.position - flight.runner.footing().position - give
   expect (reached - Vector { x: 2.2, y: 1.05, z: -2.3 }).length() < 0.05
 
-  fly(edit flight, 1.5, Setup { ..short, lengths: 14 }, Reach(pull: 1.0, step: 1.0))
-  expect flight.line.in_air.size == 14
+  fly(edit flight, 1.5, Setup { ..short, lengths: 15 }, Reach(pull: 1.0, step: 1.0))
+  expect flight.line.in_air.size == 15
 }
 
 test "once the kite is down, the flyer stands and can't be made to move" {
