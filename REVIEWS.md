@@ -1,5 +1,7 @@
 # Reviews
 
+All five bugs below have since been fixed, and README.md has the owner's answers to the questions.
+
 ## 2027-01-09, at bd68a99
 
 Three bugs, each seen on the page in Chromium. Each starts on a fresh page, and times are seconds of flight.

@@ -290,3 +290,14 @@ test "after a hard crash on a short line, the height never reads over 3 m" {
     expect figure_in(tab, "#height") <= 3
   }
 }
+
+test "a flight whose gust was over before the friend let go still isn't windless" {
+  set_time_limit(2m)
+  tab = open_field()
+  for button in ["Still", "Launch by hand"] { tab.click(button) }
+  tab.press("g")
+  wait(7s)
+  tab.click("Run")
+  expect becomes_true(40s, () => tab.is_visible("Launch again"))
+  expect times_in(tab) == ["35 s", "–"]
+}
