@@ -12,6 +12,8 @@ pub type Stage = undecided | braking | dragging
 pub data Hold { pointer: Int, start: (F64, F64), before: Int, wanted: Int, stage: Stage }
 
 pub type Slide { hold: Hold? = none }
+  // A hold never forgets where it began.
+  claim every pub method { keeps_its_start(old self, self) }
 
 pub fn Slide.new() -> Slide { Slide {} }
 
@@ -20,6 +22,9 @@ pub fn Slide.is_held(self) -> Bool { @hold is not none }
 // Only the first pointer counts. A mouse can't scroll the page, so it's dragging from the start.
 pub fn Slide.press(edit self, event: PointerEvent, setting: Int) {
   claim if event.touch or event.pen { is_dragging(self) == is_dragging(old self) }
+  claim if not old @is_held() and @hold is some(hold) {
+    hold.before == setting and identical(hold.start, (event.client_x, event.client_y))
+  }
 
   if event.button != 0 or @is_held() { return }
   @hold = Hold {
@@ -66,6 +71,8 @@ pub fn Slide.want(edit self, setting: Int) -> Int? {
 }
 
 pub fn Slide.lift(edit self, event: PointerEvent) -> Int? {
+  claim lets_go_only_of(event, old self, self)
+
   hold = try @hold_of(event)
   @hold = none
   if hold.stage == :undecided and hold.wanted != hold.before { hold.wanted } else { none }
@@ -73,6 +80,7 @@ pub fn Slide.lift(edit self, event: PointerEvent) -> Int? {
 
 // The browser cancels a pointer that turns out to be a scroll, or that's interrupted.
 pub fn Slide.cancel(edit self, event: PointerEvent) -> Int? {
+  claim lets_go_only_of(event, old self, self)
   claim result
     == if is_dragging(old self) and old @hold?.pointer == event.id {
       old @hold?.before
@@ -90,3 +98,12 @@ pub fn Slide.hold_of(self, event: PointerEvent) -> Hold? {
 }
 
 spec fn is_dragging(slide: Slide) -> Bool { slide.hold?.stage == :dragging }
+
+spec fn keeps_its_start(before: Slide, after: Slide) -> Bool {
+  (some(earlier), some(later)) = (before.hold, after.hold) else return true
+  identical(later, Hold { ..earlier, wanted: later.wanted, stage: later.stage })
+}
+
+spec fn lets_go_only_of(event: PointerEvent, before: Slide, after: Slide) -> Bool {
+  if before.hold?.pointer == event.id { after.hold is none } else { identical(after, before) }
+}
