@@ -17,6 +17,24 @@ test "dragging in the close-up slides the knot, as far as the bridle allows, unt
   expect tab.value("Bridle knot") == "-20"
 }
 
+test "a click or a tap leaves the knot, and a drag counts from its start even after overshooting" {
+  tab = open_field()
+  tab.type("Bridle knot", "-5")
+  tab.click(css("#bridle"))
+  expect tab.value("Bridle knot") == "-5"
+  tab.tap(css("#bridle"))
+  expect tab.value("Bridle knot") == "-5"
+
+  tab.point_at(css("#bridle"), 90.0, 120.0)
+  tab.pointer_down()
+  tab.point_at(css("#bridle"), 250.0, 120.0)
+  expect tab.is_visible("20 cm toward the tail")
+  tab.point_at(css("#bridle"), 100.0, 120.0)
+  tab.pointer_up()
+  expect tab.is_visible("at the middle mark")
+  expect text_of(tab, ".presets [aria-pressed=true]") == "Climber"
+}
+
 test "the three cords share the kite's pull, and the lower one has the least" {
   tab = open_steady()
   expect tab.texts(css(".legs dt")) == ["Left cord", "Right cord", "Lower cord"]

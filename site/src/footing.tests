@@ -136,6 +136,23 @@ test "a held kite waits, and so does its reel, until it's launched by hand on th
   }
 }
 
+test "on forty lengths a tug doesn't make the friend let go, and a walk does" {
+  set_time_limit(2m)
+  tab = open_field()
+  tab.type("Line to let out", "40")
+  tab.click("Launch by hand")
+  wait(5s)
+  expect mood_in(tab) == "Ready"
+  expect advice_in(tab)
+    == "Walk or run, and your friend will let go. On a short line, a tug will do."
+  tab.click("Tug")
+  wait(5s)
+  expect mood_in(tab) == "Ready"
+  tab.click("Walk")
+  wait(6s)
+  expect mood_in(tab) == "Climbing"
+}
+
 test "a run lifts the kite until breath gives out, and a walk alone doesn't beat that" {
   set_time_limit(3m)
   tab = open_ready("Still")
@@ -237,6 +254,40 @@ test "Launch by hand ends a pause, a run and a tug that was under way" {
   expect not is_paused(tab) and pace_in(tab) == "Stand" and breath_in(tab) == 100
   wait(3s)
   expect mood_in(tab) == "Ready"
+}
+
+test "Launch by hand drops a drag that's under way, however that goes on and ends" {
+  set_time_limit(2m)
+  tab = open_field()
+  tab.point_at(css("#sky"), 600.0, 200.0)
+  tab.pointer_down()
+  tab.point_at(css("#sky"), 600.0, 320.0)
+  wait(1s)
+  tab.press_in("Launch by hand", "enter")
+  wait(1s)
+  tab.point_at(css("#sky"), 600.0, 340.0)
+  wait(2s)
+  expect mood_in(tab) == "Ready"
+  tab.pointer_up()
+  wait(2s)
+  expect mood_in(tab) == "Ready"
+}
+
+test "the record starts at the letting go, and Launch again keeps it, Slow and Hum, but no pause" {
+  set_time_limit(3m)
+  tab = open_ready("Still")
+  tab.click("Run")
+  wait(300ms)
+  expect text_of(tab, "#best") == "–"
+  wait(900ms)
+  expect text_of(tab, "#best") == "0 s"
+  wait(1m)
+  expect times_in(tab) == ["35 s", "35 s"]
+
+  for button in ["Slow", "Hum", "Pause", "Launch again"] { tab.click(button) }
+  expect tab.texts(css(".toolbar [aria-pressed=true]")) == ["Slow", "Hum"]
+  wait(9s)
+  expect times_in(tab) == ["2 s", "35 s"]
 }
 
 test "a runner whose kite stalls in still air is told to keep running, and then to pull or reel in" {

@@ -1,7 +1,7 @@
 import sim { always }
 import test_tabs { BrowserTab, becomes_true, css, wait }
 import ./helpers {
-  figure_in, holdup_in, mood_in, open_field, open_steady, open_touch_screen, text_of,
+  advice_in, figure_in, holdup_in, mood_in, open_field, open_steady, open_touch_screen, text_of,
 }
 import ./paint/camera { Point }
 
@@ -47,6 +47,51 @@ test "the reel takes time, and its two counts make forty on the way out and in" 
   }
 
   expect counts.size >= 10
+}
+
+test "a climber's line creeps in below sixteen lengths, and that of any other trim doesn't" {
+  set_time_limit(3m)
+  (bow, in_air) = each(("5", 14), ("6", 10))
+  tab = open_field()
+  tab.type("Bow of the spars", bow)
+  wait(20s)
+  tab.type("Line to let out", "10")
+  wait(16s)
+  expect figure_in(tab, "#lengths") == in_air
+  wait(19s)
+  expect figure_in(tab, "#lengths") == 10
+}
+
+test "a climber's line creeps out up to sixteen lengths, and that of any other trim doesn't" {
+  set_time_limit(3m)
+  (bow, in_air) = each(("5", 12), ("6", 16))
+  tab = open_field()
+  tab.type("Bow of the spars", bow)
+  tab.type("Line to let out", "10")
+  tab.click("Launch by hand")
+  wait(3s)
+  tab.click("Tug")
+  wait(10s)
+  tab.type("Line to let out", "16")
+  wait(10s)
+  expect figure_in(tab, "#lengths") == in_air
+  wait(20s)
+  expect figure_in(tab, "#lengths") == 16
+}
+
+test "a climber that's down is reeled in at full speed, even in a breeze, and gains no time aloft" {
+  set_time_limit(2m)
+  tab = open_field()
+  tab.click("Still")
+  wait(30s)
+  tab.click("Fresh")
+  wait(2s)
+  expect mood_in(tab) == "Down in the grass"
+  expect advice_in(tab) == "No harm done. Paper and bamboo bounce."
+  tab.type("Line to let out", "10")
+  wait(6s)
+  expect text_of(tab, "#lengths") == "10 in the air + 30 on the reel = 40"
+  expect text_of(tab, "#aloft") == "13 s"
 }
 
 test "a soarer is given all the line that's asked for, and then nothing is waiting" {
