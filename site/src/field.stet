@@ -67,7 +67,7 @@ task take_readings {
 }
 
 task judge_mood {
-  restart on @outing.flight.is_down, @outing.flight.is_held
+  restart on @outing.flight.status
 
   loop {
     @mood = Mood.of(@outing)

@@ -81,7 +81,7 @@ view Reel() {
     <p id="holdup" role="status">
       // A paused flight hasn't heard that no more is wanted, so this asks the slider too.
       if reading.holdup is some(holdup)
-          and is_reel_wanted(reading.in_air, field.setup.lengths, holdup == :held) {
+          and is_reel_wanted(reading.in_air, field.setup.lengths, reading.status) {
         "Waiting: {holdup.words}"
       }
     </p>

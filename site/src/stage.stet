@@ -32,7 +32,7 @@ pub view Stage() {
       <p class="keys"><kbd>"G"</kbd> " calls up a gust."</p>
     </header>
     <Toolbar/>
-    if field.outing.flight.is_down {
+    if field.outing.flight.status == :down {
       <button class="primary launch" on.click={field.launch()}>"Launch again"</button>
     }
     <Footing/>

@@ -206,7 +206,7 @@ test "after two minutes on the move, the flyer and the kite are in view over gra
   }
 
   (flight, lens) = (twin.outing.flight, twin.lens())
-  expect flight.is_flying() and flight.runner.gone > 400.0
+  expect flight.status == :flying and flight.runner.gone > 400.0
 
   // At this size the spars darken all of the painted sun.
   expect has_near(twin.tab, lens.project(flight.disk.position), color => color.r / 2 > color.g)

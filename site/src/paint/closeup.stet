@@ -30,8 +30,11 @@ fn Profile.new(frame: Frame, degrees: F64) -> Profile {
 
 // A held kite may have no air passing it, so it's shown as it's held.
 fn tilt_of(flight: Flight) -> F64 {
-  if flight.is_held { return flight.disk.nose.y.asin().to_degrees() }
-  if flight.is_down { 0.0 } else { flight.airflow().angle }
+  match flight.status {
+    :held => flight.disk.nose.y.asin().to_degrees()
+    :flying => flight.airflow().angle
+    :down => 0.0
+  }
 }
 
 // The usual view, which backs away and slides just enough to hold the paper and the knot.
@@ -69,19 +72,14 @@ fn Profile.project(self, point: Vector) -> Point {
 
 pub fn paint(pen: Pen, flight: Flight) {
   profile = Profile.of(pen.frame, flight)
-  if flight.is_down {
-    grass(pen, profile)
-  } else {
-    pen.wash(0.0, pen.frame.height, ["#9cc4d2", "#d5e2d4"])
-  }
-
-  if flight.is_flying() {
-    streamlines.paint(
-      pen,
-      flight,
-      profile.project(Vector { y: disk.radius }),
-      profile.project(tail_root),
-    )
+  match flight.status {
+    :held => sky(pen)
+    :flying => {
+      sky(pen)
+      nose = profile.project(Vector { y: disk.radius })
+      streamlines.paint(pen, flight, nose, profile.project(tail_root))
+    }
+    :down => grass(pen, profile)
   }
 
   kite.paint(
@@ -93,6 +91,8 @@ pub fn paint(pen: Pen, flight: Flight) {
   )
   rigging(pen, profile, flight)
 }
+
+fn sky(pen: Pen) { pen.wash(0.0, pen.frame.height, ["#9cc4d2", "#d5e2d4"]) }
 
 // A kite that's down lies on its shadow, with grass all round it.
 fn grass(pen: Pen, profile: Profile) {

@@ -102,7 +102,7 @@ test "a kite that's down lies on grass, and one that's held or flying doesn't" {
   twin.fly(30)
   expect not shows_grass(twin) and profile_of(twin).tilt.to_degrees().is_near(60.0, 1e-9)
   twin.go(:walk, 20)
-  expect twin.outing.flight.is_flying() and not shows_grass(twin)
+  expect twin.outing.flight.status == :flying and not shows_grass(twin)
   twin.fly(50)
-  expect twin.outing.flight.is_down and shows_grass(twin)
+  expect twin.outing.flight.status == :down and shows_grass(twin)
 }

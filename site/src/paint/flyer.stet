@@ -79,7 +79,7 @@ pub fn paint_friend(pen: Pen, lens: Lens, flight: Flight) {
   pen.dot(figure.at(-0.03, 1.63), 0.13 * figure.scale, skin)
 
   for side in [-1.0, 1.0] {
-    hand = if flight.is_held {
+    hand = if flight.status == :held {
       angle = 0.7 + 0.2 * side
       lens.project(
         flight.disk.bead_at(Vector { x: angle.sin(), y: -angle.cos() } * radius).position

@@ -42,7 +42,7 @@ fn brush_outline(points: [Point], widths: [F64]) -> List<Point> {
 // Each length glows by how much harder it's pulled than the line has been of late.
 pub fn strain(pen: Pen, lens: Lens, outing: Outing) {
   lately = outing.recent(1)
-  if lately.is_empty() or outing.flight.is_down { return }
+  if lately.is_empty() or outing.flight.status == :down { return }
   at_hand = lately.sum(sample => sample.pull_at_hand) / F64(lately.size)
   at_kite = lately.sum(sample => sample.pull_at_kite) / F64(lately.size)
 

@@ -9,6 +9,7 @@ import ./hand { Reach, resting_place }
 import ./line { Lengths, Line }
 import ./runner { Pace, Runner }
 import ./sail { Airflow }
+import ./status { Status }
 import ./tail { Tail, tail_root }
 import ./trim { Preset, Trim }
 import ./vector { Vector }
@@ -69,22 +70,21 @@ pub type Flight {
   pub readonly ticks: Int = 0,
   pub readonly ticks_aloft: Size = 0,
   pub readonly held_at: Vector? = none,
-  pub readonly is_held: Bool = false,
-  pub readonly is_down: Bool = false,
+  pub readonly status: Status = :flying,
   ticks_since_notch: Size = 0,
   ticks_waited: Size = 0,
 }
-  claim if @is_down { @runner.pace == :stand and not @is_held }
+  claim if @status == :down { @runner.pace == :stand }
 
   // However it crashed and whatever is done, a kite that's down is never over 1 m off the grass.
-  claim if @is_down { not clears_grass_by(@disk, 1.0) }
+  claim if @status == :down { not clears_grass_by(@disk, 1.0) }
 
   // Whatever is done to a flight, it never starts two gusts less than 10 s apart.
   claim every pub method { keeps_gusts_apart(old self, self) }
 
 // A kite that has just been let go, a little to one side of the wind.
 pub fn Flight.new(setup: Setup) -> Flight {
-  claim result.line.in_air.size == setup.lengths and result.is_flying()
+  claim result.line.in_air.size == setup.lengths and result.status == :flying
   claim identical(result.runner, Runner()) and result.ticks_aloft == 0
   claim result.air.ticks_since_gust is none
 
@@ -98,7 +98,7 @@ pub fn Flight.new(setup: Setup) -> Flight {
 
 // A kite that a friend holds straight downwind, with the line laid out to it.
 pub fn Flight.held(setup: Setup) -> Flight {
-  claim result.line.in_air.size == setup.lengths and result.is_held
+  claim result.line.in_air.size == setup.lengths and result.status == :held
   claim identical(result.runner, Runner()) and result.ticks_aloft == 0
   claim result.air.ticks_since_gust is none
 
@@ -108,7 +108,7 @@ pub fn Flight.held(setup: Setup) -> Flight {
   rise = (held_height + to_knot.y - resting_place.y) / F64(setup.lengths)
   line = Line(setup.lengths, resting_place, Vector { y: rise, z: (1.0 - rise * rise).sqrt() })
   disk.position.z = line.knot().position.z - to_knot.z
-  Flight { ..Flight.rigged(setup, line, bridle, disk), held_at: disk.position, is_held: true }
+  Flight { ..Flight.rigged(setup, line, bridle, disk), held_at: disk.position, status: :held }
 }
 
 fn Flight.rigged(setup: Setup, take line: Line, bridle: Bridle, disk: Disk) -> Flight {
@@ -132,12 +132,6 @@ pub fn Flight.seconds_aloft(self) -> Int {
   @ticks_aloft / ticks_a_second
 }
 
-pub fn Flight.is_flying(self) -> Bool {
-  claim result == (not @is_held and not @is_down)
-
-  not (@is_held or @is_down)
-}
-
 pub fn Flight.airflow(self) -> Airflow {
   claim identical(result.passing, @air.wind_at(@disk.position) - @disk.velocity)
   claim identical(result.angle, sail.angle_to_paper(result.passing, @disk.back))
@@ -146,20 +140,20 @@ pub fn Flight.airflow(self) -> Airflow {
 }
 
 pub fn Flight.is_stalled(self) -> Bool {
-  claim result == (@is_flying() and @airflow().angle.abs() > 28.0)
+  claim result == (@status == :flying and @airflow().angle.abs() > 28.0)
 
-  @is_flying() and @airflow().is_stalled()
+  @status == :flying and @airflow().is_stalled()
 }
 
 // Why the reel isn't doing what's wanted, if it has been waiting.
 pub fn Flight.holdup(self) -> Holdup? {
   claim (result is none) == (@ticks_waited < 2 * 300)
   claim if result is some(why) {
-    (why == :stall) == @is_stalled() and (why == :held) == @is_held
+    (why == :stall) == @is_stalled() and (why == :held) == (@status == :held)
   }
 
   if @ticks_waited < patient_ticks { return none }
-  if @is_held { :held } else if @is_stalled() { :stall } else { :slack }
+  if @status == :held { :held } else if @is_stalled() { :stall } else { :slack }
 }
 
 pub fn Flight.pull_of(self, leg: Leg) -> Pull {
@@ -171,11 +165,11 @@ pub fn Flight.pull_of(self, leg: Leg) -> Pull {
 pub fn Flight.offers(self, pace: Pace) -> Bool {
   claim result == match pace {
     :stand => true
-    :walk => not @is_down
-    :run => not @is_down and not @runner.is_out_of_breath
+    :walk => @status != :down
+    :run => @status != :down and not @runner.is_out_of_breath
   }
 
-  pace == :stand or (not @is_down and @runner.can_take(pace))
+  pace == :stand or (@status != :down and @runner.can_take(pace))
 }
 
 pub fn Flight.choose_pace(edit self, pace: Pace) {
@@ -198,16 +192,22 @@ pub fn Flight.start_gust(edit self) {
 pub fn Flight.advance(edit self, setup: Setup, reach: Reach) {
   claim @line.on_reel + @line.in_air.size == 40
   claim (@line.in_air.size - setup.lengths).abs() <= (old @line.in_air.size - setup.lengths).abs()
-  claim @is_down == (old @is_down or (not old @is_held and lowest_height(@disk) <= 0.0))
 
-  // A friend holds the kite still until it's pulled by more than 60 N, and the reel waits for that.
-  claim @is_held == (old @is_held and not (@line.pull_at_kite().tension > 60.0))
-  claim if old @is_held {
+  // A friend lets go at a pull of over 60 N, and the kite is down for good once its rim touches.
+  claim @status == match old @status {
+    :held => if @line.pull_at_kite().tension > 60.0 { :flying } else { :held }
+    :flying => if lowest_height(@disk) <= 0.0 { :down } else { :flying }
+    :down => :down
+  }
+
+  // A held kite is still, and the reel waits for it.
+  claim if old @status == :held {
     identical(@disk, old @disk) and not has_turned(old @line, @line)
   }
 
   // A tick is aloft if the kite had been let go before it, and isn't down after it.
-  claim @ticks_aloft == old @ticks_aloft + if old @is_held or @is_down { 0 } else { 1 }
+  claim @ticks_aloft
+    == old @ticks_aloft + if old @status == :held or @status == :down { 0 } else { 1 }
 
   // A stalled kite is never given more line, which would drop it.
   claim if old @is_stalled() { @line.notches_in_air() <= old @line.notches_in_air() }
@@ -222,13 +222,18 @@ pub fn Flight.advance(edit self, setup: Setup, reach: Reach) {
 
   // In a breeze, a climber that's up on under sixteen lengths is never reeled any faster than that.
   spec is_short_climber = old @trim == Trim {} and old @line.in_air.size < 16
-  claim if is_short_climber and setup.wind != :still and not old @is_down {
+  claim if is_short_climber and setup.wind != :still and old @status != :down {
     old @ticks_since_notch >= 9 or not has_turned(old @line, @line)
   }
 
   // Line that's wanted either comes or is counted as waiting, and nothing else is.
   spec in_air = old @line.in_air.size
-  spec is_wanting = if old @is_held { in_air != setup.lengths } else { in_air < setup.lengths }
+  spec is_wanting = if old @status == :held {
+    in_air != setup.lengths
+  } else {
+    in_air < setup.lengths
+  }
+
   claim @ticks_waited
     == if is_wanting and not has_turned(old @line, @line) { old @ticks_waited + 1 } else { 0 }
 
@@ -240,7 +245,7 @@ pub fn Flight.advance(edit self, setup: Setup, reach: Reach) {
   claim @ticks == old @ticks + 1 and latest_gust(self) == latest_gust(old self)
 
   // Each tick of the flight is one tick of running and breathing.
-  claim identical(@runner, runner_after_tick(old @runner, @is_down))
+  claim identical(@runner, runner_after_tick(old @runner, @status))
 
   // The hand goes where it's told, and feels the kite only through its own end of the line.
   // That's the second length, if the first has just been wound in.
@@ -252,7 +257,7 @@ pub fn Flight.advance(edit self, setup: Setup, reach: Reach) {
   // tail, and by nothing else.
   claim last Tail.advance(_, tied_to, _, _) returned from_tail
     and identical(tied_to, old @disk)
-    and (old @is_held
+    and (old @status == :held
       or identical(@disk, kite_after_tick(old self, @air, @bridle, setup.trim, from_tail)))
 
   // The line moves once, and its end gets the opposite of what those cords give the kite.
@@ -268,7 +273,11 @@ pub fn Flight.advance(edit self, setup: Setup, reach: Reach) {
   @hand = hand.moved(@hand, @runner.footing(), reach, @line.pull_at_hand().force)
 
   airflow = @airflow()
-  var load = if @is_down { grass_load(@disk) } else { airflow.load_on(@disk, @trim.bow_share()) }
+  var load = if @status == :down {
+    grass_load(@disk)
+  } else {
+    airflow.load_on(@disk, @trim.bow_share())
+  }
 
   var on_knot = Vector {}
   for leg in Leg.all {
@@ -277,16 +286,24 @@ pub fn Flight.advance(edit self, setup: Setup, reach: Reach) {
     on_knot -= force
   }
 
-  flutter = if @is_down { 0.0 } else { airflow.passing.length() }
+  flutter = if @status == :down { 0.0 } else { airflow.passing.length() }
   load.add(@tail.advance(@disk, flutter, @air), @disk.arm_to(tail_root))
   @line.advance(@hand, on_knot, @air)
-  if @is_held {
-    if @line.pull_at_kite().tension > release_pull { @is_held = false }
-  } else {
-    @disk.advance(load)
-    if @is_down { snag(edit @disk) }
-    @is_down = @is_down or lowest_height(@disk) <= 0.0
-    if @is_down { @runner.choose(:stand) } else { @ticks_aloft += 1 }
+  match @status {
+    :held => if @line.pull_at_kite().tension > release_pull { @status = :flying }
+    :flying => {
+      @disk.advance(load)
+      if lowest_height(@disk) <= 0.0 {
+        @status = :down
+        @runner.choose(:stand)
+      } else {
+        @ticks_aloft += 1
+      }
+    }
+    :down => {
+      @disk.advance(load)
+      snag(edit @disk)
+    }
   }
 
   @ticks += 1
@@ -294,7 +311,7 @@ pub fn Flight.advance(edit self, setup: Setup, reach: Reach) {
 
 fn Flight.follow(edit self, setup: Setup) {
   claim identical(@disk, old @disk) and identical(@line.knot(), old @line.knot())
-  claim @trim == setup.trim and @is_down == old @is_down and @is_held == old @is_held
+  claim @trim == setup.trim and @status == old @status
   claim identical(@hand, old @hand) and identical(@runner, old @runner)
   claim any end in (old @line.in_air)[..2] { identical(@line.pull_at_hand(), end.pull) }
   claim @ticks_aloft == old @ticks_aloft and @ticks == old @ticks
@@ -306,7 +323,7 @@ fn Flight.follow(edit self, setup: Setup) {
   if not @holds_reel(setup) { @line.turn_reel(setup.lengths, @hand) }
   has_stood = @line.notches_in_air() == notches
   @ticks_since_notch = if has_stood { @ticks_since_notch + 1 } else { 0 }
-  @ticks_waited = if has_stood and is_reel_wanted(@line.in_air.size, setup.lengths, @is_held) {
+  @ticks_waited = if has_stood and is_reel_wanted(@line.in_air.size, setup.lengths, @status) {
     @ticks_waited + 1
   } else {
     0
@@ -322,12 +339,12 @@ fn Flight.follow(edit self, setup: Setup) {
 }
 
 // Whether a reel that stands counts as waiting. Only a friend can hold up line that's coming in.
-pub fn is_reel_wanted(in_air: Int, asked: Lengths, is_held: Bool) -> Bool {
-  in_air < asked or (is_held and in_air > asked)
+pub fn is_reel_wanted(in_air: Int, asked: Lengths, status: Status) -> Bool {
+  in_air < asked or (status == :held and in_air > asked)
 }
 
 fn Flight.holds_reel(self, setup: Setup) -> Bool {
-  if @is_held { return true }
+  if @status == :held { return true }
   if @is_stalled() and @line.in_air.size <= setup.lengths { return true }
   @ticks_since_notch + 1 < @reel_pace(setup)
 }
@@ -335,7 +352,7 @@ fn Flight.holds_reel(self, setup: Setup) -> Bool {
 // Letting line out steepens a kite's angle to the air, so that creeps while it's on the brink of a
 // stall. In a breeze it's wound in at a third of the speed, or it would be towed overhead and fall.
 fn Flight.reel_pace(self, setup: Setup) -> Int {
-  if @is_down { return full_pace }
+  if @status == :down { return full_pace }
   if setup.wind != :still and @is_climber_at_risk() { return creeping_pace }
   if @line.in_air.size > setup.lengths {
     return if setup.wind == :still { full_pace } else { towing_pace }
@@ -399,7 +416,7 @@ spec fn has_turned(before: Line, after: Line) -> Bool {
 spec fn is_due_a_notch(flight: Flight, wanted: Lengths) -> Bool {
   flight.line.in_air.size < wanted
     and not flight.is_stalled()
-    and not flight.is_held
+    and flight.status != :held
     and flight.line.pull_at_hand().tension > 20.0
     and flight.ticks_since_notch >= 9
 }
@@ -419,10 +436,10 @@ spec fn air_after_tick(before: Air, trim: Trim, setup: Setup) -> Air {
   after
 }
 
-spec fn runner_after_tick(before: Runner, is_down: Bool) -> Runner {
+spec fn runner_after_tick(before: Runner, status: Status) -> Runner {
   var after = before
   after.advance()
-  if is_down { after.choose(:stand) }
+  if status == :down { after.choose(:stand) }
   after
 }
 
@@ -449,12 +466,17 @@ spec fn kite_after_tick(
 ) -> Disk {
   var kite = before.disk
   airflow = Airflow(air.wind_at(kite.position), kite)
-  var load = if before.is_down { grass_load(kite) } else { airflow.load_on(kite, trim.bow_share()) }
+  var load = if before.status == :down {
+    grass_load(kite)
+  } else {
+    airflow.load_on(kite, trim.bow_share())
+  }
+
   load.add(force_if_taut(before, bridle, :left), kite.arm_to(Leg.left.anchor))
   load.add(force_if_taut(before, bridle, :right), kite.arm_to(Leg.right.anchor))
   load.add(force_if_taut(before, bridle, :lower), kite.arm_to(Leg.lower.anchor))
   load.add(from_tail, kite.arm_to(tail_root))
   kite.advance(load)
-  if before.is_down { snag(edit kite) }
+  if before.status == :down { snag(edit kite) }
   kite
 }

@@ -112,7 +112,7 @@ test "in still air the kite comes down and lies flat, but reeling in holds it up
   expect reeled.disk.position.y > idle.disk.position.y + 3.0
 
   fly(edit idle, 30.0, still)
-  expect idle.is_down and idle.disk.position.y.abs() < 0.1 and idle.disk.back.y.abs() > 0.99
+  expect idle.status == :down and idle.disk.position.y.abs() < 0.1 and idle.disk.back.y.abs() > 0.99
 }
 
 test "ten lengths come in over five seconds in still air, and over fifteen in a breeze" {
@@ -138,7 +138,7 @@ test "a dancer that's swooping on a short line is reeled in no slower for it" {
   var flight = settled(dancing)
   expect flight.disk.velocity.length() > 2.5
   fly(edit flight, 3.0, Setup { ..dancing, lengths: 13 })
-  expect flight.line.in_air.size == 13 and not flight.is_down
+  expect flight.line.in_air.size == 13 and flight.status != :down
 }
 
 test "a climber that's well short of a stall gets two lengths in a second" {
@@ -152,7 +152,7 @@ test "a climber that's well short of a stall gets two lengths in a second" {
 test "a kite is down as soon as its rim touches the grass, and no wind or tug lifts it again" {
   still = Setup { wind: :still }
   var flight = Flight(still)
-  while not flight.is_down {
+  while flight.status != :down {
     expect lowest_of_rim(flight.disk) > 0.0
     flight.advance(still, Reach())
   }
@@ -161,7 +161,7 @@ test "a kite is down as soon as its rim touches the grass, and no wind or tug li
   fly(edit flight, 10.0, still)
   for second in 0..20 {
     fly(edit flight, 1.0, Setup { wind: :fresh, lengths: 10 }, Reach(pull: F64(second % 2)))
-    expect flight.is_down and not flight.is_stalled() and lowest_of_rim(flight.disk) < 0.2
+    expect flight.status == :down and not flight.is_stalled() and lowest_of_rim(flight.disk) < 0.2
   }
 }
 
@@ -197,7 +197,7 @@ test "a soarer in a steady wind gets from twenty lengths to forty in three minut
   var flight = Flight(soaring)
   fly(edit flight, each(15.0, 20.0, 40.0, 60.0), soaring)
   fly(edit flight, 180.0, Setup { ..soaring, lengths: 40 })
-  expect flight.line.in_air.size == 40 and not flight.is_down
+  expect flight.line.in_air.size == 40 and flight.status != :down
 }
 
 type Seconds = Int where 0 <= it <= 40
@@ -268,7 +268,7 @@ test "a climber that's low in a light wind stays up when it's reeled at the turn
     fly(edit flight, F64(dice.below(9000)) * tick, Setup { wind: :light, lengths })
   }
 
-  expect not flight.is_down
+  expect flight.status != :down
 }
 
 // Where the kite is after a pull, a step aside and some reeling.
@@ -344,7 +344,7 @@ test "on the move, the hand keeps its reach and the reel keeps its pace" {
 test "once the kite is down, the flyer stands and can't be made to move" {
   var flight = Flight(calm)
   flight.choose_pace(:walk)
-  while not flight.is_down { flight.advance(calm, Reach()) }
+  while flight.status != :down { flight.advance(calm, Reach()) }
   expect flight.runner.pace == :stand and Pace.all.filter(pace => flight.offers(pace)) == [:stand]
   flight.choose_pace(each(Pace.walk, Pace.run))
   fly(edit flight, 0.3, calm)
@@ -363,7 +363,7 @@ test "a friend holds the kite still, 3 m up and 60 degrees from level, on the ch
   expect disk.position.z > flight.line.knot().position.z > 9.0
 
   fly(edit flight, 1.0, setup)
-  expect flight.disk == disk and flight.is_held and not flight.is_down and not flight.is_stalled()
+  expect flight.disk == disk and flight.status == :held and not flight.is_stalled()
 }
 
 test "a flyer who only waits is never let go, on any line, in any wind" {
@@ -371,7 +371,7 @@ test "a flyer who only waits is never let go, on any line, in any wind" {
   setup = Setup { lengths: each(10..=40), wind: each(Wind.all), trim: Trim { knot: each(-20, 20) } }
   var flight = Flight.held(setup)
   fly(edit flight, 8.0, setup)
-  expect flight.is_held
+  expect flight.status == :held
 }
 
 test "nor does a change of trim, line or wind make the friend let go" (
@@ -382,7 +382,9 @@ test "nor does a change of trim, line or wind make the friend let go" (
   var flight = Flight.held(first)
   for (setup, tenths) in changes {
     fly(edit flight, 1.1 + F64(tenths) / 10.0, setup)
-    expect flight.is_held and flight.trim == setup.trim and flight.line.in_air.size == first.lengths
+    expect flight.status == :held
+      and flight.trim == setup.trim
+      and flight.line.in_air.size == first.lengths
   }
 }
 
@@ -390,7 +392,7 @@ test "walking or running makes the friend let go, on the first pull of over 60 N
   var flight = Flight.held(setup)
   fly(edit flight, 3.0, setup)
   flight.choose_pace(each(Pace.walk, Pace.run))
-  while flight.is_held {
+  while flight.status == :held {
     expect flight.line.pull_at_kite().tension <= 60.0 and flight.seconds() < 7.0
     flight.advance(setup, Reach())
   }
@@ -402,9 +404,9 @@ test "a tug makes the friend let go when it arrives, a quarter of a second later
   var flight = Flight.held(Setup {})
   fly(edit flight, 3.0, Setup {})
   fly(edit flight, 0.2, Setup {}, Reach(pull: 1.0))
-  expect flight.is_held
+  expect flight.status == :held
   fly(edit flight, 0.1, Setup {}, Reach(pull: 1.0))
-  expect flight.is_flying()
+  expect flight.status == :flying
 }
 
 test "the reel waits for a held kite, in or out, and turns once it's let go" {
@@ -514,7 +516,7 @@ test "the line and the tail feel a gust for themselves, even while the kite is h
   gusted.start_gust()
   fly(edit left_alone, 3.0, still)
   fly(edit gusted, 3.0, still)
-  expect gusted.is_held and gusted.disk == left_alone.disk
+  expect gusted.status == :held and gusted.disk == left_alone.disk
   expect gusted.tail.ribbons[0].position.z > left_alone.tail.ribbons[0].position.z + 0.1
   expect gusted.line.pull_at_hand().tension > left_alone.line.pull_at_hand().tension + 0.3
 }
@@ -526,7 +528,7 @@ test "a gust doesn't lift a kite that's down" {
   flight.start_gust()
   for _ in 0..10 {
     fly(edit flight, 1.0, Setup { ..still, wind: :fresh })
-    expect flight.is_down and lowest_of_rim(flight.disk) < 0.2
+    expect flight.status == :down and lowest_of_rim(flight.disk) < 0.2
   }
 }
 
@@ -560,7 +562,7 @@ test "the longest line is stretched far by a run into a gust in a fresh wind, an
 
   flight.choose_pace(:stand)
   fly(edit flight, 30.0, setup)
-  expect is_far and is_sound(flight, furthest: 90.0) and flight.is_flying()
+  expect is_far and is_sound(flight, furthest: 90.0) and flight.status == :flying
 }
 
 test "a gust doesn't make the friend let go, on any line, in any wind" {
@@ -570,7 +572,7 @@ test "a gust doesn't make the friend let go, on any line, in any wind" {
   fly(edit flight, each(0.0, 3.0), setup)
   flight.start_gust()
   fly(edit flight, 10.0, setup)
-  expect flight.is_held
+  expect flight.status == :held
 }
 
 // Launches by hand and runs, and lets the wind die if that hasn't crashed it in twenty seconds.
@@ -578,7 +580,7 @@ fn crashed(setup: Setup) -> Flight {
   var flight = Flight.held(setup)
   fly(edit flight, 3.0, setup)
   flight.choose_pace(:run)
-  while not flight.is_down {
+  while flight.status != :down {
     flight.advance(
       if flight.seconds() < 23.0 { setup } else { Setup { ..setup, wind: :still } },
       Reach(),
@@ -638,8 +640,8 @@ test "a climber in a fresh wind stays up when the reel is turned back and forth 
   for first_wait in 20..120 {
     var flight = copy waiting
     for (lengths, seconds) in steps { fly(edit flight, seconds, Setup { ..short, lengths }) }
-    if flight.is_down { crashing_waits.push(first_wait) }
-    expect flight.is_down or flight.line.in_air.size == steps[steps.size - 1].0
+    if flight.status == :down { crashing_waits.push(first_wait) }
+    expect flight.status == :down or flight.line.in_air.size == steps[steps.size - 1].0
     fly(edit waiting, 1.0, short)
   }
 

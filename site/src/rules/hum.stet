@@ -9,11 +9,11 @@ const quietest_speed = 2.0
 const loudest_speed = 12.0
 
 pub fn Hum.of(flight: Flight) -> Hum {
-  claim if flight.is_down { result.loudness == 0.0 }
+  claim if flight.status == :down { result.loudness == 0.0 }
 
   speed = flight.airflow().passing.length()
   share = ((speed - quietest_speed) / (loudest_speed - quietest_speed)).clamp(0.0, 1.0)
-  Hum { hertz: 60.0 + 14.0 * speed, loudness: if flight.is_down { 0.0 } else { share } }
+  Hum { hertz: 60.0 + 14.0 * speed, loudness: if flight.status == :down { 0.0 } else { share } }
 }
 
 test "more air makes a higher and louder hum, and still air makes none" {

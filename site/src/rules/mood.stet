@@ -43,11 +43,17 @@ const climb_height = 1.2
 const nod_depth = 8.0
 
 pub fn Mood.of(outing: Outing) -> Mood {
-  claim (result == :down) == outing.flight.is_down
-  claim (result == :ready) == outing.flight.is_held
+  claim (result == :down) == (outing.flight.status == :down)
+  claim (result == :ready) == (outing.flight.status == :held)
 
-  if outing.flight.is_down { return :down }
-  if outing.flight.is_held { return :ready }
+  match outing.flight.status {
+    :held => :ready
+    :flying => mood_in_flight(outing)
+    :down => :down
+  }
+}
+
+fn mood_in_flight(outing: Outing) -> Mood {
   if outing.flight.seconds_aloft() < 2 { return :launched }
   if is_mostly_stalled(outing.recent(1)) { return :stalled }
 

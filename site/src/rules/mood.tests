@@ -80,7 +80,8 @@ test "letting out all the line calms a dancer to a third of its swing" {
   _ = moods(edit flown, 40, Setup { trim: Preset.dancer.trim })
   expect spread(flown.history.map(sample => sample.position.x)) > 15.0
   _ = moods(edit flown, 90, Setup { trim: Preset.dancer.trim, lengths: 40 })
-  expect spread(flown.history.map(sample => sample.position.x)) < 5.0 and not flown.flight.is_down
+  expect spread(flown.history.map(sample => sample.position.x)) < 5.0
+    and flown.flight.status != :down
 }
 
 test "a deep bow and no tail together crash it" {
@@ -112,7 +113,7 @@ test "in any breeze, a climber can be reeled from any length to any other, and s
   var flown = Outing(Setup { wind, lengths: from })
   _ = moods(edit flown, start, Setup { wind, lengths: from })
   _ = moods(edit flown, 75, Setup { wind, lengths: to })
-  expect not flown.flight.is_down and flown.flight.line.in_air.size == to
+  expect flown.flight.status != :down and flown.flight.line.in_air.size == to
 }
 
 test "a climber stays up when the flyer turns the reel back on a short line" {
@@ -124,7 +125,7 @@ test "a climber stays up when the flyer turns the reel back on a short line" {
   )
   var flown = Outing(Setup { wind, lengths: steps[0].0 })
   for (lengths, seconds) in steps { _ = moods(edit flown, seconds, Setup { wind, lengths }) }
-  expect not flown.flight.is_down
+  expect flown.flight.status != :down
 }
 
 test "in any breeze, a climber stays up however often it's reeled in short and let out again" (
@@ -143,7 +144,7 @@ test "in any breeze, a climber stays up however often it's reeled in short and l
   }
 
   _ = moods(edit flown, 20, Setup { wind, lengths: 10 })
-  expect not flown.flight.is_down
+  expect flown.flight.status != :down
 }
 
 test "a held kite is ready however long it waits, and is on its way up once it's let go" {

@@ -51,7 +51,9 @@ pub fn Outing.new(setup: Setup) -> Outing {
 
 pub fn Outing.launch_again(edit self, setup: Setup) {
   claim not @is_windless and @best_ticks == old @best_ticks
-  claim @flight.is_flying() and @flight.ticks_aloft == 0 and identical(@flight.runner, Runner())
+  claim @flight.status == :flying
+    and @flight.ticks_aloft == 0
+    and identical(@flight.runner, Runner())
   claim @flight.air.ticks_since_gust is none
 
   self = Outing { ..Outing(setup), best_ticks: @best_ticks }
@@ -59,7 +61,7 @@ pub fn Outing.launch_again(edit self, setup: Setup) {
 
 pub fn Outing.launch_by_hand(edit self, setup: Setup) {
   claim @is_windless == (setup.wind == :still) and @best_ticks == old @best_ticks
-  claim @flight.is_held and @flight.ticks_aloft == 0 and identical(@flight.runner, Runner())
+  claim @flight.status == :held and @flight.ticks_aloft == 0 and identical(@flight.runner, Runner())
   claim @flight.air.ticks_since_gust is none
 
   @flight = Flight.held(setup)
@@ -119,8 +121,8 @@ fn Outing.take_tick(edit self, setup: Setup, reach: Reach) {
   // gust.
   claim if @best_ticks != old @best_ticks {
     @best_ticks == old @best_ticks + 1
-      and old @flight.is_flying()
-      and @flight.is_flying()
+      and old @flight.status == :flying
+      and @flight.status == :flying
       and @flight.air.speed == 0.0
       and @flight.air.ticks_since_gust is none
   }

@@ -26,14 +26,14 @@ test "the record counts from the letting go to the landing, and a shorter flight
 
   go(edit outing, still, :run, 400)
   best = outing.flight.seconds_aloft()
-  expect outing.flight.is_down and 30 < best < 45 and outing.best_windless() == best
+  expect outing.flight.status == :down and 30 < best < 45 and outing.best_windless() == best
   go(edit outing, still, :stand, 50)
   expect outing.flight.seconds_aloft() == best and outing.best_windless() == best
 
   outing.launch_by_hand(still)
   go(edit outing, still, :stand, 30)
   go(edit outing, still, :walk, 100)
-  expect outing.flight.is_down and outing.best_windless() == best
+  expect outing.flight.status == :down and outing.best_windless() == best
 }
 
 test "a nodder stays up in still air on two seconds each of walking and running" {
@@ -58,7 +58,7 @@ test "a rascal stays up in a light wind at a walk" {
   setup = Setup { wind: :light, trim: Preset.rascal.trim }
   var outing = ready(setup)
   go(edit outing, setup, :walk, 600)
-  expect outing.flight.is_flying() and outing.flight.runner.breath_figure() == 100
+  expect outing.flight.status == :flying and outing.flight.runner.breath_figure() == 100
   expect outing.best_windless() is none
 }
 
@@ -113,7 +113,7 @@ test "either launch ends a gust, and leaves the very flight that it would have w
 test "after Launch again in still air, a gust is all the wind that there is" {
   var outing = Outing(Setup {})
   go(edit outing, still, :stand, 300)
-  expect outing.flight.is_down
+  expect outing.flight.status == :down
   outing.launch_again(still)
   outing.start_gust()
 
@@ -157,9 +157,9 @@ test "whatever is pressed, the record is the longest windless spell in the air" 
     outing.note_wind(setup.wind)
     if setup.wind != :still { is_fair = false }
     for _ in 0..if act is :wind(_) { 0 } else { 500 } {
-      was_held = outing.flight.is_held
+      was_held = outing.flight.status == :held
       outing.take_tick(setup, Reach())
-      if is_fair and not was_held and not outing.flight.is_down {
+      if is_fair and not was_held and outing.flight.status != :down {
         expect outing.flight.air.wind_at(outing.flight.disk.position) == Vector {}
         spell += 1
       }

@@ -1,6 +1,7 @@
 // The figures that the page shows, rounded as it shows them.
 import ./bridle { Leg }
 import ./flight { Flight, Holdup }
+import ./status { Status }
 
 // `newtons` is none for a leg that's slack.
 pub data LegReading { key leg: Leg, newtons: Int? }
@@ -8,6 +9,7 @@ pub data LegReading { key leg: Leg, newtons: Int? }
 // Heights are in meters, pulls in newtons and the angle in degrees. A kite that's held or down
 // isn't riding the air, and has no angle to it.
 pub data Reading {
+  status: Status,
   height: Int,
   angle: Int?,
   is_stalled: Bool,
@@ -22,11 +24,11 @@ pub data Reading {
 pub fn Reading.of(flight: Flight) -> Reading {
   claim result.on_reel + result.in_air == 40
   claim result.in_air == flight.line.in_air.size
-  claim result.holdup == flight.holdup()
-  claim result.is_stalled == (flight.is_flying() and flight.airflow().is_stalled())
+  claim result.status == flight.status and result.holdup == flight.holdup()
+  claim result.is_stalled == (flight.status == :flying and flight.airflow().is_stalled())
   claim match result.angle {
-    some(angle) => flight.is_flying() and is_nearest(angle, flight.airflow().angle)
-    none => flight.is_held or flight.is_down
+    some(angle) => flight.status == :flying and is_nearest(angle, flight.airflow().angle)
+    none => flight.status != :flying
   }
 
   claim if flight.disk.position.y >= 0.0 { is_nearest(result.height, flight.disk.position.y) }
@@ -40,8 +42,9 @@ pub fn Reading.of(flight: Flight) -> Reading {
   }
 
   Reading {
+    status: flight.status,
     height: max(rounded(flight.disk.position.y), 0),
-    angle: if flight.is_flying() { rounded(flight.airflow().angle) } else { none },
+    angle: if flight.status == :flying { rounded(flight.airflow().angle) } else { none },
     is_stalled: flight.is_stalled(),
     pull_at_hand: rounded(flight.line.pull_at_hand().tension),
     pull_at_kite: rounded(flight.line.pull_at_kite().tension),
