@@ -4,7 +4,8 @@ import ./air { Air, Wind }
 import ./bead { Bead, tick, ticks_a_second }
 import ./bridle { Bridle, Leg }
 import ./cord { Pull, is_taut }
-import ./disk { Disk, Load, radius }
+import ./disk { Disk }
+import ./grass { clears_grass_by, grass_load, lowest_height, snag }
 import ./hand { Reach, resting_place }
 import ./line { Lengths, Line }
 import ./runner { Pace, Runner }
@@ -25,13 +26,6 @@ const held_pitch = tau / 6.0
 
 // The friend lets go when the pull at the kite is more than this many newtons.
 const release_pull = 60.0
-
-// How the grass holds up a point of the rim, and how it slows one.
-const grass_stiffness = 500.0
-const grass_damping = 12.0
-
-// The meters by which a kite that's down can clear the grass.
-const highest_hop = 0.9
 
 // From this many degrees to the air, the flyer takes the kite to be on the brink of a stall.
 const brink_angle = 22.0
@@ -365,48 +359,6 @@ fn Flight.reel_pace(self, setup: Setup) -> Int {
 // trims are meant to dart, and take that risk so as not to have a slow reel.
 fn Flight.is_climber_at_risk(self) -> Bool {
   @trim == Preset.climber.trim and @line.in_air.size < short_line
-}
-
-// The height of the lowest point of the rim.
-fn lowest_height(disk: Disk) -> F64 {
-  claim if result <= 0.0 { not clears_grass_by(disk, 1.0) }
-
-  disk.position.y - rim_drop(disk)
-}
-
-// How far that is below the middle.
-fn rim_drop(disk: Disk) -> F64 { radius * disk.back.x.hypot(disk.back.z) }
-
-// A kite that's down is out of the wind. It topples, and comes to rest on eight points of its rim.
-fn grass_load(disk: Disk) -> Load {
-  var load = Load {}
-  for i in 0..8 {
-    angle = tau * F64(i) / 8.0
-    point = disk.bead_at(Vector { x: angle.cos(), y: angle.sin() } * radius)
-    if point.position.y < 0.0 {
-      support = Vector { y: -point.position.y * grass_stiffness }
-      load.add(support - point.velocity * grass_damping, point.position - disk.position)
-    }
-  }
-
-  load
-}
-
-// With no air to slow it, a hard crash or a stretched line would throw the kite high. So the grass
-// catches the lowest point of its rim at the top of a hop, and the rest topples on about that.
-fn snag(edit disk: Disk) {
-  claim not clears_grass_by(disk, 1.0)
-  claim clears_grass_by(old disk, 0.9) or identical(disk, old disk)
-
-  highest = highest_hop + rim_drop(disk)
-  if disk.position.y > highest {
-    disk.position.y = highest
-    disk.stop_rising(Vector { y: -1.0 }.flattened(disk.back).direction() * radius)
-  }
-}
-
-spec fn clears_grass_by(disk: Disk, meters: F64) -> Bool {
-  disk.position.y > meters + rim_drop(disk)
 }
 
 spec fn has_turned(before: Line, after: Line) -> Bool {

@@ -1,18 +1,5 @@
 import random
-
-type Tenths = Int where -10 <= it <= 10
-
-const calm = Setup { wind: :still, trim: Trim { tail: 0 } }
-
-fn fly(edit flight: Flight, seconds: F64, setup: Setup, reach: Reach = Reach()) {
-  for _ in 0..(seconds / tick).round().to_int_clamped() { flight.advance(setup, reach) }
-}
-
-fn settled(setup: Setup) -> Flight {
-  var flight = Flight(setup)
-  fly(edit flight, 25.0, setup)
-  flight
-}
+import ./helpers { Tenths, calm, fly, reach_of, settled }
 
 test "the kite climbs from its launch, and hangs on three taut legs without stalling" {
   expect Flight(Setup {}).disk.position.y < 16.0
@@ -149,31 +136,6 @@ test "a climber that's well short of a stall gets two lengths in a second" {
   expect flight.line.notches_in_air() == 22 * 150 - 2
 }
 
-test "a kite is down as soon as its rim touches the grass, and no wind or tug lifts it again" {
-  still = Setup { wind: :still }
-  var flight = Flight(still)
-  while flight.status != :down {
-    expect lowest_of_rim(flight.disk) > 0.0
-    flight.advance(still, Reach())
-  }
-
-  expect lowest_of_rim(flight.disk).is_near(0.0, 0.03)
-  fly(edit flight, 10.0, still)
-  for second in 0..20 {
-    fly(edit flight, 1.0, Setup { wind: :fresh, lengths: 10 }, Reach(pull: F64(second % 2)))
-    expect flight.status == :down and not flight.is_stalled() and lowest_of_rim(flight.disk) < 0.2
-  }
-}
-
-fn lowest_of_rim(disk: Disk) -> F64 {
-  heights = List.filled_by(72, i => {
-    angle = F64(5 * i).to_radians()
-    disk.bead_at(Vector { x: angle.cos(), y: angle.sin() } * 2.0).position.y
-  })
-
-  heights.min() else panic("the rim has points")
-}
-
 // Nothing in the flight is further from the flyer than a badly stretched line could reach.
 fn is_sound(flight: Flight, furthest: F64 = 120.0) -> Bool {
   beads = flight.line.in_air.map(length => length.far_end) + flight.tail.ribbons
@@ -186,7 +148,7 @@ fn is_sound(flight: Flight, furthest: F64 = 120.0) -> Bool {
 test "no handling makes the flight blow up" (first: Setup, moves: List<(Setup, Tenths, Tenths)>) {
   var flight = Flight(first)
   for (setup, pull, step) in moves {
-    fly(edit flight, 0.7, setup, Reach(pull: F64(pull) / 10.0, step: F64(step) / 10.0))
+    fly(edit flight, 0.7, setup, reach_of(pull, step))
     expect is_sound(flight)
   }
 }
@@ -341,16 +303,6 @@ test "on the move, the hand keeps its reach and the reel keeps its pace" {
   expect flight.line.in_air.size == 15
 }
 
-test "once the kite is down, the flyer stands and can't be made to move" {
-  var flight = Flight(calm)
-  flight.choose_pace(:walk)
-  while flight.status != :down { flight.advance(calm, Reach()) }
-  expect flight.runner.pace == :stand and Pace.all.filter(pace => flight.offers(pace)) == [:stand]
-  flight.choose_pace(each(Pace.walk, Pace.run))
-  fly(edit flight, 0.3, calm)
-  expect flight.runner.pace == :stand and flight.runner.speed == 0
-}
-
 test "a friend holds the kite still, 3 m up and 60 degrees from level, on the chosen line" (
   setup: Setup,
 ) {
@@ -430,7 +382,7 @@ test "no handling on the move makes the flight blow up" (
   var flight = each(Flight(first), Flight.held(first))
   for (setup, pace, pull, step) in moves {
     flight.choose_pace(pace)
-    fly(edit flight, 1.5, setup, Reach(pull: F64(pull) / 10.0, step: F64(step) / 10.0))
+    fly(edit flight, 1.5, setup, reach_of(pull, step))
     expect is_sound(flight)
   }
 }
@@ -521,17 +473,6 @@ test "the line and the tail feel a gust for themselves, even while the kite is h
   expect gusted.line.pull_at_hand().tension > left_alone.line.pull_at_hand().tension + 0.3
 }
 
-test "a gust doesn't lift a kite that's down" {
-  still = Setup { wind: :still, trim: each(Preset.all).trim }
-  var flight = Flight(still)
-  fly(edit flight, 30.0, still)
-  flight.start_gust()
-  for _ in 0..10 {
-    fly(edit flight, 1.0, Setup { ..still, wind: :fresh })
-    expect flight.status == :down and lowest_of_rim(flight.disk) < 0.2
-  }
-}
-
 // The line is so springy that a search of the roughest flights with gusts found a tail 143 m away.
 const gust_stretch = 160.0
 
@@ -544,7 +485,7 @@ test "no handling in gust after gust makes the flight blow up" (
   for (setup, pace, pull, step) in moves {
     flight.start_gust()
     flight.choose_pace(pace)
-    fly(edit flight, 1.5, setup, Reach(pull: F64(pull) / 10.0, step: F64(step) / 10.0))
+    fly(edit flight, 1.5, setup, reach_of(pull, step))
     expect is_sound(flight, furthest: gust_stretch)
   }
 }
@@ -573,56 +514,6 @@ test "a gust doesn't make the friend let go, on any line, in any wind" {
   flight.start_gust()
   fly(edit flight, 10.0, setup)
   expect flight.status == :held
-}
-
-// Launches by hand and runs, and lets the wind die if that hasn't crashed it in twenty seconds.
-fn crashed(setup: Setup) -> Flight {
-  var flight = Flight.held(setup)
-  fly(edit flight, 3.0, setup)
-  flight.choose_pace(:run)
-  while flight.status != :down {
-    flight.advance(
-      if flight.seconds() < 23.0 { setup } else { Setup { ..setup, wind: :still } },
-      Reach(),
-    )
-  }
-
-  flight
-}
-
-// Every tick has to keep the rim low, and may take back no more than that tick's own motion.
-fn tumble(edit flight: Flight, ticks: Int, setup: Setup, reach: Reach = Reach()) {
-  for _ in 0..ticks {
-    before = flight.disk
-    flight.advance(setup, reach)
-    kite = flight.disk
-    expect kite.position.y <= 1.0 or lowest_of_rim(kite) <= 1.0
-    rim_speed = before.velocity.length() + 2.0 * before.spin.length()
-    expect (kite.position - before.position - kite.velocity * tick).length()
-      < rim_speed * tick + 0.001
-    expect (kite.velocity - before.velocity).length() < 15.0
-    expect kite.position != before.position or kite.back.y.abs() > 0.99
-  }
-}
-
-test "however it crashes and whatever is then done, a kite stays low, topples and settles" (
-  first: Setup,
-  moves: List<(Setup, Tenths, Tenths)>,
-) {
-  set_time_limit(5m)
-  setup = Setup { ..first, lengths: each(10, first.lengths) }
-  var flight = crashed(setup)
-  for (next, pull, step) in moves {
-    flight.start_gust()
-    tumble(edit flight, 150, next, Reach(pull: F64(pull) / 10.0, step: F64(step) / 10.0))
-  }
-
-  tumble(edit flight, 25 * 300, Setup { ..setup, lengths: 40 })
-  expect flight.disk.position.y.abs() < 0.1 and flight.disk.back.y.abs() > 0.99
-
-  // Its tail or its line may still be dragging it slowly over the grass.
-  expect flight.disk.velocity.y.abs() < 0.01
-    and flight.disk.spin.flattened(flight.disk.back).length() < 0.01
 }
 
 test "a climber in a fresh wind stays up when the reel is turned back and forth on a short line" {
