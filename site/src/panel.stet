@@ -2,8 +2,8 @@
 import ./bridle_view { BridleView }
 import ./field
 import ./rules/air { Wind }
-import ./rules/flight { is_reel_wanted }
 import ./rules/line { fewest_in_air, total_lengths }
+import ./rules/reel { is_reel_wanted }
 import ./rules/slide { Slide }
 import ./rules/trim {
   Preset, deepest_bow, describe_bow, describe_knot, describe_tail, longest_slide, longest_tail,
@@ -15,7 +15,7 @@ pub view Panel() {
     <Presets/>
     <BridleView/>
     <TrimSliders/>
-    <Reel/>
+    <LineControl/>
     <Winds/>
   </aside>
 }
@@ -60,7 +60,7 @@ view TrimSliders() {
 }
 
 // The slider is what the flyer wants, and the tally is where the reel has got to.
-view Reel() {
+view LineControl() {
   reading = field.reading
 
   <div class="reel">

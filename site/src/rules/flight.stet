@@ -8,11 +8,12 @@ import ./disk { Disk }
 import ./grass { clears_grass_by, grass_load, lowest_height, snag }
 import ./hand { Reach, resting_place }
 import ./line { Lengths, Line }
+import ./reel { Conditions, Holdup, Reel }
 import ./runner { Pace, Runner }
 import ./sail { Airflow }
 import ./status { Status }
 import ./tail { Tail, tail_root }
-import ./trim { Preset, Trim }
+import ./trim { Trim }
 import ./vector { Vector }
 
 // In radians: how far above the horizon the kite starts, and how far its nose is raised.
@@ -27,35 +28,15 @@ const held_pitch = tau / 6.0
 // The friend lets go when the pull at the kite is more than this many newtons.
 const release_pull = 60.0
 
-// From this many degrees to the air, the flyer takes the kite to be on the brink of a stall.
-const brink_angle = 22.0
-
-// On fewer lengths than this, a kite has no room to recover from a swoop.
-const short_line = 16
-
-// The reel's three paces, as the ticks that it takes for each notch.
-const full_pace = 1
-const towing_pace = 3
-const creeping_pace = 10
-
-// Line that's wanted is said to be waiting once it has stood still for two seconds.
-const patient_ticks = 600
-
-pub table Holdup | words: Str {
-  stall          | "the kite is stalled"
-  slack          | "the line is slack"
-  held           | "the kite is being held"
-}
-
 // Everything that the flyer chooses, apart from where the hand is.
 pub data Setup { trim: Trim = Trim {}, wind: Wind = :steady, lengths: Lengths = 20 }
 
-// `held_at` is where a friend held the kite, if one did. `ticks_waited` is how long the reel has
-// stood while more lengths were wanted, or while a held kite had too many.
+// `held_at` is where a friend held the kite, if one did.
 pub type Flight {
   pub readonly air: Air,
   pub readonly runner: Runner = Runner(),
   pub readonly hand: Bead,
+  pub readonly reel: Reel = Reel(),
   pub readonly line: Line,
   pub readonly bridle: Bridle,
   pub readonly disk: Disk,
@@ -65,8 +46,6 @@ pub type Flight {
   pub readonly ticks_aloft: Size = 0,
   pub readonly held_at: Vector? = none,
   pub readonly status: Status = :flying,
-  ticks_since_notch: Size = 0,
-  ticks_waited: Size = 0,
 }
   claim if @status == :down { @runner.pace == :stand }
 
@@ -139,15 +118,13 @@ pub fn Flight.is_stalled(self) -> Bool {
   @status == :flying and @airflow().is_stalled()
 }
 
-// Why the reel isn't doing what's wanted, if it has been waiting.
 pub fn Flight.holdup(self) -> Holdup? {
-  claim (result is none) == (@ticks_waited < 2 * 300)
+  claim (result is none) == (@reel.ticks_waited < 2 * 300)
   claim if result is some(why) {
     (why == :stall) == @is_stalled() and (why == :held) == (@status == :held)
   }
 
-  if @ticks_waited < patient_ticks { return none }
-  if @status == :held { :held } else if @is_stalled() { :stall } else { :slack }
+  @reel.holdup(@status, @is_stalled())
 }
 
 pub fn Flight.pull_of(self, leg: Leg) -> Pull {
@@ -208,8 +185,8 @@ pub fn Flight.advance(edit self, setup: Setup, reach: Reach) {
 
   // One that isn't stalled or held, and pulls, gets a notch of the line that it lacks if it has had
   // none in the last nine ticks.
-  claim @ticks_since_notch
-    == if has_turned(old @line, @line) { 0 } else { old @ticks_since_notch + 1 }
+  claim @reel.ticks_since_notch
+    == if has_turned(old @line, @line) { 0 } else { old @reel.ticks_since_notch + 1 }
   claim if is_due_a_notch(old self, setup.lengths) {
     @line.notches_in_air() == old @line.notches_in_air() + 1
   }
@@ -217,7 +194,7 @@ pub fn Flight.advance(edit self, setup: Setup, reach: Reach) {
   // In a breeze, a climber that's up on under sixteen lengths is never reeled any faster than that.
   spec is_short_climber = old @trim == Trim {} and old @line.in_air.size < 16
   claim if is_short_climber and setup.wind != :still and old @status != :down {
-    old @ticks_since_notch >= 9 or not has_turned(old @line, @line)
+    old @reel.ticks_since_notch >= 9 or not has_turned(old @line, @line)
   }
 
   // Line that's wanted either comes or is counted as waiting, and nothing else is.
@@ -228,8 +205,8 @@ pub fn Flight.advance(edit self, setup: Setup, reach: Reach) {
     in_air < setup.lengths
   }
 
-  claim @ticks_waited
-    == if is_wanting and not has_turned(old @line, @line) { old @ticks_waited + 1 } else { 0 }
+  claim @reel.ticks_waited
+    == if is_wanting and not has_turned(old @line, @line) { old @reel.ticks_waited + 1 } else { 0 }
 
   // The wind follows from the wind before and the setup, whatever the flyer's hand and legs do.
   claim identical(@air, air_after_tick(old @air, old @trim, setup))
@@ -313,15 +290,8 @@ fn Flight.follow(edit self, setup: Setup) {
   claim if old @air.speed == 0.0 and setup.wind == :still { @air.speed == 0.0 }
   claim if old @is_stalled() { @line.notches_in_air() <= old @line.notches_in_air() }
 
-  notches = @line.notches_in_air()
-  if not @holds_reel(setup) { @line.turn_reel(setup.lengths, @hand) }
-  has_stood = @line.notches_in_air() == notches
-  @ticks_since_notch = if has_stood { @ticks_since_notch + 1 } else { 0 }
-  @ticks_waited = if has_stood and is_reel_wanted(@line.in_air.size, setup.lengths, @status) {
-    @ticks_waited + 1
-  } else {
-    0
-  }
+  conditions = Conditions { status: @status, airflow: @airflow(), trim: @trim, wind: setup.wind }
+  @reel.advance(edit @line, setup.lengths, @hand, conditions)
 
   // Left alone, a dance takes half a minute to grow. A puff shows at once how a new trim behaves.
   if setup.trim != @trim { @air.start_puff() }
@@ -330,35 +300,6 @@ fn Flight.follow(edit self, setup: Setup) {
   @air.advance(setup.wind)
   @bridle.slide_toward(@trim.knot)
   @tail.trim_to(@trim.tail, @disk)
-}
-
-// Whether a reel that stands counts as waiting. Only a friend can hold up line that's coming in.
-pub fn is_reel_wanted(in_air: Int, asked: Lengths, status: Status) -> Bool {
-  in_air < asked or (status == :held and in_air > asked)
-}
-
-fn Flight.holds_reel(self, setup: Setup) -> Bool {
-  if @status == :held { return true }
-  if @is_stalled() and @line.in_air.size <= setup.lengths { return true }
-  @ticks_since_notch + 1 < @reel_pace(setup)
-}
-
-// Letting line out steepens a kite's angle to the air, so that creeps while it's on the brink of a
-// stall. In a breeze it's wound in at a third of the speed, or it would be towed overhead and fall.
-fn Flight.reel_pace(self, setup: Setup) -> Int {
-  if @status == :down { return full_pace }
-  if setup.wind != :still and @is_climber_at_risk() { return creeping_pace }
-  if @line.in_air.size > setup.lengths {
-    return if setup.wind == :still { full_pace } else { towing_pace }
-  }
-
-  if @airflow().angle.abs() > brink_angle { creeping_pace } else { full_pace }
-}
-
-// Reeling faster, even just at the slow turns of its swoop, can feed that until it crashes. Other
-// trims are meant to dart, and take that risk so as not to have a slow reel.
-fn Flight.is_climber_at_risk(self) -> Bool {
-  @trim == Preset.climber.trim and @line.in_air.size < short_line
 }
 
 spec fn has_turned(before: Line, after: Line) -> Bool {
@@ -370,7 +311,7 @@ spec fn is_due_a_notch(flight: Flight, wanted: Lengths) -> Bool {
     and not flight.is_stalled()
     and flight.status != :held
     and flight.line.pull_at_hand().tension > 20.0
-    and flight.ticks_since_notch >= 9
+    and flight.reel.ticks_since_notch >= 9
 }
 
 // The tick at which the latest gust began.

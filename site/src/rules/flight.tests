@@ -1,5 +1,6 @@
 import random
 import ./helpers { Tenths, calm, fly, reach_of, settled }
+import ./trim { Preset }
 
 test "the kite climbs from its launch, and hangs on three taut legs without stalling" {
   expect Flight(Setup {}).disk.position.y < 16.0
@@ -102,40 +103,6 @@ test "in still air the kite comes down and lies flat, but reeling in holds it up
   expect idle.status == :down and idle.disk.position.y.abs() < 0.1 and idle.disk.back.y.abs() > 0.99
 }
 
-test "ten lengths come in over five seconds in still air, and over fifteen in a breeze" {
-  (wind, seconds) = each((air.Wind.still, 5.0), (air.Wind.light, 15.0))
-  var flight = Flight(Setup { wind, lengths: 40 })
-  fly(edit flight, seconds - 0.1, Setup { wind, lengths: 30 })
-  expect flight.line.in_air.size == 31
-  fly(edit flight, 0.1, Setup { wind, lengths: 30 })
-  expect flight.line.in_air.size == 30
-}
-
-test "a climber's fifteenth length takes five seconds to come in, but only in a breeze" {
-  wind = each(Wind.all)
-  var flight = Flight(Setup { wind, lengths: 15 })
-  fly(edit flight, (if wind == :still { 0.5 } else { 5.0 }) - tick, Setup { wind, lengths: 14 })
-  expect flight.line.in_air.size == 15
-  fly(edit flight, tick, Setup { wind, lengths: 14 })
-  expect flight.line.in_air.size == 14
-}
-
-test "a dancer that's swooping on a short line is reeled in no slower for it" {
-  dancing = Setup { trim: Preset.dancer.trim, lengths: 15 }
-  var flight = settled(dancing)
-  expect flight.disk.velocity.length() > 2.5
-  fly(edit flight, 3.0, Setup { ..dancing, lengths: 13 })
-  expect flight.line.in_air.size == 13 and flight.status != :down
-}
-
-test "a climber that's well short of a stall gets two lengths in a second" {
-  var flight = settled(Setup { wind: :fresh })
-  fly(edit flight, 1.0, Setup { wind: :fresh, lengths: 40 })
-
-  // Each new length is slack for its first tick, which draws no line.
-  expect flight.line.notches_in_air() == 22 * 150 - 2
-}
-
 // Nothing in the flight is further from the flyer than a badly stretched line could reach.
 fn is_sound(flight: Flight, furthest: F64 = 120.0) -> Bool {
   beads = flight.line.in_air.map(length => length.far_end) + flight.tail.ribbons
@@ -150,73 +117,6 @@ test "no handling makes the flight blow up" (first: Setup, moves: List<(Setup, T
   for (setup, pull, step) in moves {
     fly(edit flight, 0.7, setup, reach_of(pull, step))
     expect is_sound(flight)
-  }
-}
-
-test "a soarer in a steady wind gets from twenty lengths to forty in three minutes, and stays up" {
-  set_time_limit(2m)
-  soaring = Setup { trim: Preset.soarer.trim }
-  var flight = Flight(soaring)
-  fly(edit flight, each(15.0, 20.0, 40.0, 60.0), soaring)
-  fly(edit flight, 180.0, Setup { ..soaring, lengths: 40 })
-  expect flight.line.in_air.size == 40 and flight.status != :down
-}
-
-type Seconds = Int where 0 <= it <= 40
-
-test "whatever the trim, a kite that pulls and isn't stalled keeps getting the line that's wanted" (
-  setup: Setup,
-  start: Seconds,
-) {
-  set_time_limit(5m)
-  var flight = Flight(setup), seconds_owed = 0.0
-  fly(edit flight, F64(start), setup)
-  while flight.line.in_air.size < 40 and flight.seconds() < 100.0 {
-    count = flight.line.in_air.size
-    if not flight.is_stalled() and flight.line.pull_at_hand().tension > 20.0 {
-      seconds_owed += tick
-    }
-
-    flight.advance(Setup { ..setup, lengths: 40 }, Reach())
-    if flight.line.in_air.size > count { seconds_owed = 0.0 }
-
-    // Each length takes less than six seconds of such flight.
-    expect seconds_owed < 6.0
-  }
-}
-
-test "line is waiting two seconds after it's asked for, until it moves or isn't wanted" {
-  stalling = Setup { trim: Trim { knot: 20 } }
-  more = Setup { ..stalling, lengths: 40 }
-  var flight = Flight(Setup {})
-  fly(edit flight, 12.0, stalling)
-  fly(edit flight, 2.0 - tick, more)
-  expect flight.holdup() is none
-  fly(edit flight, tick, more)
-  expect flight.holdup() == :stall
-
-  if each(true, false) {
-    flight.advance(stalling, Reach())
-  } else {
-    while flight.line.in_air.size == 20 {
-      expect flight.holdup() == :stall or not flight.is_stalled()
-      expect flight.holdup() is not none
-      flight.advance(Setup { lengths: 40 }, Reach())
-    }
-  }
-
-  expect flight.holdup() is none
-}
-
-test "a line that's said to be slack isn't pulling hard enough to draw any, or is about to move" (
-  setup: Setup,
-) {
-  set_time_limit(5m)
-  var flight = Flight(setup)
-  for _ in 0..30 * 300 {
-    is_misjudged = flight.holdup() == :slack and flight.line.pull_at_hand().tension > 20.0
-    flight.advance(Setup { ..setup, lengths: 40 }, Reach())
-    if is_misjudged { expect flight.holdup() is none }
   }
 }
 
@@ -359,19 +259,6 @@ test "a tug makes the friend let go when it arrives, a quarter of a second later
   expect flight.status == :held
   fly(edit flight, 0.1, Setup {}, Reach(pull: 1.0))
   expect flight.status == :flying
-}
-
-test "the reel waits for a held kite, in or out, and turns once it's let go" {
-  asked = Setup { lengths: each(19, 21) }
-  var flight = Flight.held(Setup {})
-  fly(edit flight, 2.0 - tick, asked)
-  expect flight.holdup() is none
-  fly(edit flight, tick, asked)
-  expect flight.holdup() == :held and flight.line.notches_in_air() == 20 * 150
-
-  flight.choose_pace(:run)
-  fly(edit flight, 6.0, asked)
-  expect flight.holdup() is none and flight.line.in_air.size == asked.lengths
 }
 
 test "no handling on the move makes the flight blow up" (

@@ -1,5 +1,5 @@
-// The flying line and its reel. Each length in the air is a cord with a bead at its far end, and a
-// bead feels only the two lengths beside it. That's why the line sags, and why a tug arrives late.
+// The flying line. Each length in the air is a cord with a bead at its far end, and a bead feels
+// only the two lengths beside it. That's why the line sags, and why a tug arrives late.
 import ./air { Air }
 import ./bead { Bead }
 import ./cord { Cord, Pull }
@@ -20,11 +20,8 @@ const one_length = Cord { length: 1.0, stiffness: 650.0, damping: 2.7 }
 const length_mass = 0.133
 const length_drag = 0.021
 
-// At its fastest the reel turns by a notch in each tick, which is two lengths a second.
-const notches_per_length = 150
-
-// The reel gives line only while it's pulled this hard, so that loose line doesn't pile up.
-const reel_friction = 20.0
+// Line goes in and out by a notch at a time.
+pub const notches_per_length = 150
 
 // `pull` is what the length does to its nearer end.
 pub data Length { far_end: Bead, pull: Pull = Pull {} }
@@ -51,32 +48,11 @@ pub fn Line.knot(self) -> Bead { @in_air[@in_air.size - 1].far_end }
 pub fn Line.pull_at_hand(self) -> Pull { @in_air[0].pull }
 pub fn Line.pull_at_kite(self) -> Pull { @in_air[@in_air.size - 1].pull }
 
-// Turns the reel by one notch, toward having `wanted` lengths in the air.
-pub fn Line.turn_reel(edit self, wanted: Lengths, hand: Bead) {
-  claim (@in_air.size - wanted).abs() <= (old @in_air.size - wanted).abs()
-  claim (@notches_in_air() - old @notches_in_air()).abs() <= 1
-  claim if old @in_air.size > wanted { @notches_in_air() == old @notches_in_air() - 1 }
-  claim if old @in_air.size < wanted and old @pull_at_hand().tension > 20.0 {
-    @notches_in_air() == old @notches_in_air() + 1
-  }
-
-  // It adds or takes a length only at the hand, and leaves the rest of the line just as it was.
-  claim identical(@knot(), old @knot())
-  claim every from_kite in 1..=min(@in_air.size, old @in_air.size) {
-    identical(@in_air[@in_air.size - from_kite], (old @in_air)[old @in_air.size - from_kite])
-  }
-
-  if @in_air.size > wanted {
-    @wind_in()
-  } else if @pull_at_hand().tension > reel_friction {
-    if @wound_notches > 0 { @wound_notches -= 1 } else if @in_air.size < wanted { @let_out(hand) }
-  }
-}
-
 pub fn Line.notches_in_air(self) -> Int { @in_air.size * notches_per_length - @wound_notches }
 
-fn Line.wind_in(edit self) {
-  require @in_air.size > fewest_in_air
+// Takes in one notch.
+pub fn Line.wind_in(edit self) {
+  proved require @in_air.size > fewest_in_air
 
   @wound_notches += 1
   if @wound_notches == notches_per_length {
@@ -86,10 +62,16 @@ fn Line.wind_in(edit self) {
   }
 }
 
-// The new length starts at the hand, already moving with the line that draws it out.
-fn Line.let_out(edit self, hand: Bead) {
-  require @on_reel > 0
+// Gives out one notch.
+pub fn Line.let_out(edit self, hand: Bead) {
+  proved require @notches_in_air() < total_lengths * notches_per_length
 
+  if @wound_notches > 0 {
+    @wound_notches -= 1
+    return
+  }
+
+  // A new length starts at the hand, already moving with the line that draws it out.
   far_end = Bead { position: hand.position, velocity: @in_air[0].far_end.velocity }
   @in_air.insert(0, Length { far_end, pull: @pull_at_hand() })
   @on_reel -= 1

@@ -38,30 +38,10 @@ test "a tug runs up the line at about 70 m a second" {
   expect 45 <= ticks <= 65
 }
 
-test "the reel moves two lengths a second, and stops at the number that's wanted" (
-  wanted: Lengths,
-) {
-  lift = Vector { y: 200.0 }
-  var line = Line(20, hand.position, Vector { y: 1.3 })
-  hold(edit line, 1, hand, lift)
-  for _ in 0..(wanted - 20).abs() * 150 + 150 {
-    line.turn_reel(wanted, hand)
-    hold(edit line, 1, hand, lift)
-  }
-
-  expect line.in_air.size == wanted and line.on_reel == 40 - wanted and line.wound_notches == 0
-}
-
 test "a length that's half wound in still counts as in the air, and can be let out again" {
   var line = settled(Vector { y: 100.0 })
-  for _ in 0..40 { line.turn_reel(19, hand) }
+  for _ in 0..40 { line.wind_in() }
   expect line.in_air.size == 20 and line.first_cord().length.is_near(110.0 / 150.0, 1e-9)
-  for _ in 0..50 { line.turn_reel(20, hand) }
+  for _ in 0..40 { line.let_out(hand) }
   expect line.in_air.size == 20 and line.first_cord().length == 1.0
-}
-
-test "a slack line takes nothing off the reel" {
-  var line = Line(20, hand.position, Vector { z: 0.5 })
-  for _ in 0..300 { line.turn_reel(30, hand) }
-  expect line.in_air.size == 20
 }

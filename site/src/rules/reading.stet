@@ -1,6 +1,7 @@
 // The figures that the page shows, rounded as it shows them.
 import ./bridle { Leg }
-import ./flight { Flight, Holdup }
+import ./flight { Flight }
+import ./reel { Holdup }
 import ./status { Status }
 
 // `newtons` is none for a leg that's slack.
