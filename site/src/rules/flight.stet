@@ -3,8 +3,9 @@ import math { tau }
 import ./air { Air, Wind }
 import ./bead { Bead, tick, ticks_a_second }
 import ./bridle { Bridle, Leg }
-import ./cord { Pull, is_taut }
-import ./disk { Disk }
+import ./cord { Pull }
+import ./disk { Disk, Load }
+import ./flight_claims { keeps_gusts_apart, latest_gust }
 import ./grass { clears_grass_by, grass_load, lowest_height, snag }
 import ./hand { Reach, resting_place }
 import ./line { Lengths, Line }
@@ -161,95 +162,21 @@ pub fn Flight.start_gust(edit self) {
 
 // Moves everything on by one tick.
 pub fn Flight.advance(edit self, setup: Setup, reach: Reach) {
-  claim @line.on_reel + @line.in_air.size == 40
-  claim (@line.in_air.size - setup.lengths).abs() <= (old @line.in_air.size - setup.lengths).abs()
+  claim flight_claims.kite_is_held_then_flies_then_is_down(old self, self)
+  claim flight_claims.reel_turns_only_as_it_may(old self, self, setup)
+  claim flight_claims.wanted_line_comes_or_waits(old self, self, setup)
+  claim flight_claims.wind_ignores_the_flyer(old self, self, setup)
+  claim flight_claims.flyer_does_as_asked(old self, self, reach)
+  claim flight_claims.kite_feels_only_its_forces(old self, self, setup)
+  claim flight_claims.line_feels_the_opposite(old self, self)
 
-  // A friend lets go at a pull of over 60 N, and the kite is down for good once its rim touches.
-  claim @status == match old @status {
-    :held => if @line.pull_at_kite().tension > 60.0 { :flying } else { :held }
-    :flying => if lowest_height(@disk) <= 0.0 { :down } else { :flying }
-    :down => :down
-  }
-
-  // A held kite is still, and the reel waits for it.
-  claim if old @status == :held {
-    identical(@disk, old @disk) and not has_turned(old @line, @line)
-  }
-
-  // A tick is aloft if the kite had been let go before it, and isn't down after it.
-  claim @ticks_aloft
-    == old @ticks_aloft + if old @status == :held or @status == :down { 0 } else { 1 }
-
-  // A stalled kite is never given more line, which would drop it.
-  claim if old @is_stalled() { @line.notches_in_air() <= old @line.notches_in_air() }
-
-  // One that isn't stalled or held, and pulls, gets a notch of the line that it lacks if it has had
-  // none in the last nine ticks.
-  claim @reel.ticks_since_notch
-    == if has_turned(old @line, @line) { 0 } else { old @reel.ticks_since_notch + 1 }
-  claim if is_due_a_notch(old self, setup.lengths) {
-    @line.notches_in_air() == old @line.notches_in_air() + 1
-  }
-
-  // In a breeze, a climber that's up on under sixteen lengths is never reeled any faster than that.
-  spec is_short_climber = old @trim == Trim {} and old @line.in_air.size < 16
-  claim if is_short_climber and setup.wind != :still and old @status != :down {
-    old @reel.ticks_since_notch >= 9 or not has_turned(old @line, @line)
-  }
-
-  // Line that's wanted either comes or is counted as waiting, and nothing else is.
-  spec in_air = old @line.in_air.size
-  spec is_wanting = if old @status == :held {
-    in_air != setup.lengths
-  } else {
-    in_air < setup.lengths
-  }
-
-  claim @reel.ticks_waited
-    == if is_wanting and not has_turned(old @line, @line) { old @reel.ticks_waited + 1 } else { 0 }
-
-  // The wind follows from the wind before and the setup, whatever the flyer's hand and legs do.
-  claim identical(@air, air_after_tick(old @air, old @trim, setup))
-  claim if old @air.speed == 0.0 and setup.wind == :still { @air.speed == 0.0 }
-
-  // No gust starts by itself, and each is timed by the flight's clock.
-  claim @ticks == old @ticks + 1 and latest_gust(self) == latest_gust(old self)
-
-  // Each tick of the flight is one tick of running and breathing.
-  claim identical(@runner, runner_after_tick(old @runner, @status))
-
-  // The hand goes where it's told, and feels the kite only through its own end of the line.
-  // That's the second length, if the first has just been wound in.
-  claim any end in (old @line.in_air)[..2] {
-    identical(@hand, hand.moved(old @hand, @runner.footing(), reach, end.pull.force))
-  }
-
-  // Once it's let go, the kite is moved by the air or the grass, the cords that are taut and its
-  // tail, and by nothing else.
-  claim last Tail.advance(_, tied_to, _, _) returned from_tail
-    and identical(tied_to, old @disk)
-    and (old @status == :held
-      or identical(@disk, kite_after_tick(old self, @air, @bridle, setup.trim, from_tail)))
-
-  // The line moves once, and its end gets the opposite of what those cords give the kite.
-  claim Line.advance.calls.size == 1
-  claim every Line.advance(_, holder, on_knot, air) returned _ {
-    identical(on_knot, force_on_knot(old self, @bridle))
-      and identical(holder, @hand)
-      and identical(air, @air)
-  }
-
-  @follow(setup)
+  @work_reel(setup)
+  @retrim(setup.trim)
+  @air.advance(setup.wind)
   @runner.advance()
   @hand = hand.moved(@hand, @runner.footing(), reach, @line.pull_at_hand().force)
 
-  airflow = @airflow()
-  var load = if @status == :down {
-    grass_load(@disk)
-  } else {
-    airflow.load_on(@disk, @trim.bow_share())
-  }
-
+  var (load, flutter) = @surroundings()
   var on_knot = Vector {}
   for leg in Leg.all {
     force = @pull_of(leg).force
@@ -257,9 +184,42 @@ pub fn Flight.advance(edit self, setup: Setup, reach: Reach) {
     on_knot -= force
   }
 
-  flutter = if @status == :down { 0.0 } else { airflow.passing.length() }
   load.add(@tail.advance(@disk, flutter, @air), @disk.arm_to(tail_root))
   @line.advance(@hand, on_knot, @air)
+  @move_kite(load)
+  @ticks += 1
+}
+
+fn Flight.work_reel(edit self, setup: Setup) {
+  claim flight_claims.reel_turns_only_as_it_may(old self, self, setup)
+  claim flight_claims.wanted_line_comes_or_waits(old self, self, setup)
+  claim identical(self, Flight { ..old self, reel: @reel, line: @line })
+  claim identical(@line.knot(), old @line.knot())
+  claim any end in (old @line.in_air)[..2] { identical(@line.pull_at_hand(), end.pull) }
+
+  conditions = Conditions { status: @status, airflow: @airflow(), trim: @trim, wind: setup.wind }
+  @reel.advance(edit @line, setup.lengths, @hand, conditions)
+}
+
+fn Flight.retrim(edit self, trim: Trim) {
+  claim identical(self, Flight { ..old self, trim, air: @air, bridle: @bridle, tail: @tail })
+
+  // Left alone, a dance takes half a minute to grow. A puff shows at once how a new trim behaves.
+  if trim != @trim { @air.start_puff() }
+  @trim = trim
+  @bridle.slide_toward(trim.knot)
+  @tail.trim_to(trim.tail, @disk)
+}
+
+// The load of the air or the grass on the kite, and the airspeed that makes its tail flutter.
+fn Flight.surroundings(self) -> (Load, F64) {
+  if @status == :down { return (grass_load(@disk), 0.0) }
+  airflow = @airflow()
+  (airflow.load_on(@disk, @trim.bow_share()), airflow.passing.length())
+}
+
+// The friend lets it go, or it moves under `load` and may come down.
+fn Flight.move_kite(edit self, load: Load) {
   match @status {
     :held => if @line.pull_at_kite().tension > release_pull { @status = :flying }
     :flying => {
@@ -276,100 +236,4 @@ pub fn Flight.advance(edit self, setup: Setup, reach: Reach) {
       snag(edit @disk)
     }
   }
-
-  @ticks += 1
-}
-
-fn Flight.follow(edit self, setup: Setup) {
-  claim identical(@disk, old @disk) and identical(@line.knot(), old @line.knot())
-  claim @trim == setup.trim and @status == old @status
-  claim identical(@hand, old @hand) and identical(@runner, old @runner)
-  claim any end in (old @line.in_air)[..2] { identical(@line.pull_at_hand(), end.pull) }
-  claim @ticks_aloft == old @ticks_aloft and @ticks == old @ticks
-  claim identical(@air, air_after_tick(old @air, old @trim, setup))
-  claim if old @air.speed == 0.0 and setup.wind == :still { @air.speed == 0.0 }
-  claim if old @is_stalled() { @line.notches_in_air() <= old @line.notches_in_air() }
-
-  conditions = Conditions { status: @status, airflow: @airflow(), trim: @trim, wind: setup.wind }
-  @reel.advance(edit @line, setup.lengths, @hand, conditions)
-
-  // Left alone, a dance takes half a minute to grow. A puff shows at once how a new trim behaves.
-  if setup.trim != @trim { @air.start_puff() }
-  @trim = setup.trim
-
-  @air.advance(setup.wind)
-  @bridle.slide_toward(@trim.knot)
-  @tail.trim_to(@trim.tail, @disk)
-}
-
-spec fn has_turned(before: Line, after: Line) -> Bool {
-  after.notches_in_air() != before.notches_in_air()
-}
-
-spec fn is_due_a_notch(flight: Flight, wanted: Lengths) -> Bool {
-  flight.line.in_air.size < wanted
-    and not flight.is_stalled()
-    and flight.status != :held
-    and flight.line.pull_at_hand().tension > 20.0
-    and flight.reel.ticks_since_notch >= 9
-}
-
-// The tick at which the latest gust began.
-spec fn latest_gust(flight: Flight) -> Int? { flight.ticks - try flight.air.ticks_since_gust }
-
-spec fn keeps_gusts_apart(before: Flight, after: Flight) -> Bool {
-  earlier = latest_gust(before) else return true
-  latest_gust(after) is some(later) and (later == earlier or later - earlier >= 10 * 300)
-}
-
-spec fn air_after_tick(before: Air, trim: Trim, setup: Setup) -> Air {
-  var after = before
-  if setup.trim != trim { after.start_puff() }
-  after.advance(setup.wind)
-  after
-}
-
-spec fn runner_after_tick(before: Runner, status: Status) -> Runner {
-  var after = before
-  after.advance()
-  if status == :down { after.choose(:stand) }
-  after
-}
-
-// What one leg gives the kite, which is nothing unless it's taut.
-spec fn force_if_taut(before: Flight, bridle: Bridle, leg: Leg) -> Vector {
-  (cord, anchor, knot) = (bridle.cord(leg), before.disk.bead_at(leg.anchor), before.line.knot())
-  if is_taut(cord, anchor, knot) { cord.pull(anchor, knot).force } else { Vector {} }
-}
-
-spec fn force_on_knot(before: Flight, bridle: Bridle) -> Vector {
-  Vector {}
-    - force_if_taut(before, bridle, :left)
-    - force_if_taut(before, bridle, :right)
-    - force_if_taut(before, bridle, :lower)
-}
-
-// `air` and `bridle` are as the tick leaves them, since they change before anything moves.
-spec fn kite_after_tick(
-  before: Flight,
-  air: Air,
-  bridle: Bridle,
-  trim: Trim,
-  from_tail: Vector,
-) -> Disk {
-  var kite = before.disk
-  airflow = Airflow(air.wind_at(kite.position), kite)
-  var load = if before.status == :down {
-    grass_load(kite)
-  } else {
-    airflow.load_on(kite, trim.bow_share())
-  }
-
-  load.add(force_if_taut(before, bridle, :left), kite.arm_to(Leg.left.anchor))
-  load.add(force_if_taut(before, bridle, :right), kite.arm_to(Leg.right.anchor))
-  load.add(force_if_taut(before, bridle, :lower), kite.arm_to(Leg.lower.anchor))
-  load.add(from_tail, kite.arm_to(tail_root))
-  kite.advance(load)
-  if before.status == :down { snag(edit kite) }
-  kite
 }
