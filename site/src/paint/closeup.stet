@@ -40,7 +40,7 @@ fn tilt_of(flight: Flight) -> F64 {
 // The usual view, which backs away and slides just enough to hold the paper and the knot.
 fn Profile.of(frame: Frame, flight: Flight) -> Profile {
   usual = Profile(frame, tilt_of(flight))
-  points = kite.bowed_rim(F64(flight.trim.bow) / 100.0).map(point => usual.project(point))
+  points = kite.bowed_rim(flight.trim.bow).map(point => usual.project(point))
 
   // These are the corners of a box round the kite, measured from the pivot.
   var least = place_in(usual, flight, flight.line.knot().position) - usual.pivot
@@ -82,13 +82,7 @@ pub fn paint(pen: Pen, flight: Flight) {
     :down => grass(pen, profile)
   }
 
-  kite.paint(
-    pen,
-    F64(flight.trim.bow) / 100.0,
-    0.6 * profile.scale,
-    false,
-    point => profile.project(point),
-  )
+  kite.paint(pen, flight.trim.bow, 0.6 * profile.scale, false, point => profile.project(point))
   rigging(pen, profile, flight)
 }
 
@@ -106,7 +100,7 @@ fn grass(pen: Pen, profile: Profile) {
     }
   }
 
-  shadow = kite.bowed_rim(0.0).map(point => profile.project(point - Vector { z: 0.12 }))
+  shadow = kite.bowed_rim(0).map(point => profile.project(point - Vector { z: 0.12 }))
   pen.fill(shadow, "rgb(30 55 40 / 0.35)")
 }
 

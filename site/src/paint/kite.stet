@@ -3,6 +3,7 @@
 import browser
 import math { pi, tau }
 import ../rules/disk { radius }
+import ../rules/trim { Bow }
 import ../rules/vector { Vector }
 import ./camera { Point }
 import ./pen { Pen, bamboo, gold, indigo, ink, paper, vermilion }
@@ -48,15 +49,16 @@ fn painted_sun() -> List<Patch> {
   painted
 }
 
-// Where a point of the flat pattern is, once the sides are drawn back by `bow` meters.
-fn bowed(point: Vector, bow: F64) -> Vector {
-  point * radius + Vector { z: bow * point.x * point.x }
+// Where a point of the flat pattern is, once the sides are drawn back.
+fn bowed(point: Vector, bow: Bow) -> Vector {
+  meters = F64(bow) / 100.0
+  point * radius + Vector { z: meters * point.x * point.x }
 }
 
-pub fn bowed_rim(bow: F64) -> List<Vector> { rim.map(point => bowed(point, bow)) }
+pub fn bowed_rim(bow: Bow) -> List<Vector> { rim.map(point => bowed(point, bow)) }
 
 // `scale` is the pixels to a meter.
-pub fn paint(pen: Pen, bow: F64, scale: F64, shows_back: Bool, project: fn(Vector) -> Point) {
+pub fn paint(pen: Pen, bow: Bow, scale: F64, shows_back: Bool, project: fn(Vector) -> Point) {
   for patch in patches {
     pen.fill(patch.outline.map(point => project(bowed(point, bow))), patch.color)
   }

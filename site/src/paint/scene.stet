@@ -39,8 +39,7 @@ fn shadow(pen: Pen, lens: Lens, kite_place: Vector) {
 fn disk(pen: Pen, lens: Lens, flight: Flight) {
   body = flight.disk
   shows_back = (lens.eye() - body.position).dot(body.back) > 0.0
-  bow = F64(flight.trim.bow) / 100.0
-  kite.paint(pen, bow, lens.scale_at(body.position), shows_back, point => {
+  kite.paint(pen, flight.trim.bow, lens.scale_at(body.position), shows_back, point => {
     lens.project(body.position + body.arm_to(point))
   })
 }

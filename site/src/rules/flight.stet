@@ -215,7 +215,7 @@ fn Flight.retrim(edit self, trim: Trim) {
 fn Flight.surroundings(self) -> (Load, F64) {
   if @status == :down { return (grass_load(@disk), 0.0) }
   airflow = @airflow()
-  (airflow.load_on(@disk, @trim.bow_share()), airflow.passing.length())
+  (airflow.load_on(@disk, @trim.bow), airflow.passing.length())
 }
 
 // The friend lets it go, or it moves under `load` and may come down.

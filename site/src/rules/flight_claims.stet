@@ -175,7 +175,7 @@ spec fn kite_after_tick(
   var load = if before.status == :down {
     grass_load(kite)
   } else {
-    airflow.load_on(kite, trim.bow_share())
+    airflow.load_on(kite, trim.bow)
   }
 
   load.add(force_if_taut(before, bridle, :left), kite.arm_to(Leg.left.anchor))

@@ -2,6 +2,7 @@
 // it, which is the wind less its own velocity.
 import math { pi }
 import ./disk { Disk, Load, radius }
+import ./trim { Bow, deepest_bow }
 import ./vector { Vector }
 
 // In degrees. Past the first angle the flow starts to break away, and at the second it's all gone.
@@ -61,32 +62,34 @@ fn pressure_at(angle: F64) -> F64 {
   peak_pressure + (stalled_pressure - peak_pressure) * broken_share
 }
 
-// The air's load on a disk whose spars are bowed by `bow`, from 0 for flat to 1.
-pub fn Airflow.load_on(self, disk: Disk, bow: F64) -> Load {
+// The air's load on a disk whose spars have this bow.
+pub fn Airflow.load_on(self, disk: Disk, bow: Bow) -> Load {
+  // This is 0 for flat paper, and 1 for the deepest bow.
+  roundness = F64(bow) / F64(deepest_bow)
   speed = @passing.length()
   grip = air_grip * speed
   along_paper = @passing.flattened(disk.back)
   var load = Load { force: along_paper * (skin_friction * grip) }
 
   // Bowed paper shows the air less of its face.
-  pressure = pressure_at(@angle.abs()).copysign(@angle) * (1.0 - 0.15 * bow)
+  pressure = pressure_at(@angle.abs()).copysign(@angle) * (1.0 - 0.15 * roundness)
   lead = pressure_lead * (1.0 - @angle.abs() / 90.0)
   load.add(disk.back * (pressure * grip * speed), along_paper.direction() * -lead)
 
   // Air from one side pushes on the keel, and gets under that side of a bowed kite.
   sideslip = @passing.dot(disk.right()) * grip
-  load.add(disk.right() * (sideslip * (0.246 + 0.18 * bow)), disk.arm_to(keel_point))
-  load.torque += disk.nose * (sideslip * 0.285 * bow)
+  load.add(disk.right() * (sideslip * (0.246 + 0.18 * roundness)), disk.arm_to(keel_point))
+  load.torque += disk.nose * (sideslip * 0.285 * roundness)
 
-  load.torque -= spin_drag(disk, speed, bow) + @nod_drag(disk) * grip
+  load.torque -= spin_drag(disk, speed, roundness) + @nod_drag(disk) * grip
   load
 }
 
 // Flat paper has to fan the air in order to turn, but bowed paper rocks like a round-bottomed boat.
-fn spin_drag(disk: Disk, airspeed: F64, bow: F64) -> Vector {
+fn spin_drag(disk: Disk, airspeed: F64, roundness: F64) -> Vector {
   tilting = disk.spin.flattened(disk.back)
   wheeling = disk.spin - tilting
-  (tilting * 0.095 + wheeling * 0.018) * (air_grip * (airspeed + 1.0) * (1.0 - 0.87 * bow))
+  (tilting * 0.095 + wheeling * 0.018) * (air_grip * (airspeed + 1.0) * (1.0 - 0.87 * roundness))
 }
 
 // Paper that's pressed tight resists a nod. With the air nearly edge on it flaps, which feeds one.

@@ -6,7 +6,7 @@ fn pitched_by(degrees: F64, velocity: Vector = Vector {}) -> Disk {
 
 fn lift_at(degrees: F64) -> F64 {
   disk = pitched_by(degrees)
-  Airflow(breeze, disk).load_on(disk, 0.0).force.y
+  Airflow(breeze, disk).load_on(disk, 0).force.y
 }
 
 type Degrees = Int where -89 <= it <= 89
@@ -29,18 +29,17 @@ test "at one pitch and in one wind, sinking stalls the kite and climbing saves i
 test "a kite that's towed through still air feels just what it would in a wind" (degrees: Degrees) {
   standing = pitched_by(F64(degrees))
   towed = pitched_by(F64(degrees), velocity: breeze * -1.0)
-  expect Airflow(Vector {}, towed).load_on(towed, 0.5)
-    == Airflow(breeze, standing).load_on(standing, 0.5)
+  expect Airflow(Vector {}, towed).load_on(towed, 25)
+    == Airflow(breeze, standing).load_on(standing, 25)
 }
 
 test "a kite that drifts with the wind feels nothing" {
   disk = pitched_by(60.0, velocity: breeze)
-  expect Airflow(breeze, disk).load_on(disk, 1.0) == Load {}
+  expect Airflow(breeze, disk).load_on(disk, 50) == Load {}
   expect not Airflow(breeze, disk).is_stalled()
 }
 
 type Speed = Int where -12 <= it <= 12
-type Bow = Int where 0 <= it <= 10
 
 fn vector_of(parts: (Speed, Speed, Speed)) -> Vector {
   Vector { x: F64(parts.0), y: F64(parts.1), z: F64(parts.2) }
@@ -73,8 +72,8 @@ test "however the kite is turned or moving, its angle and the air's push match a
   // The share rises to 1.3 at 28 degrees, and falls to 0.95 at 36. The paper has 12.566 m².
   size = angle.abs()
   share = min(1.3 * size / 28.0, max(1.3 - 0.35 * (size - 28.0) / 8.0, 0.95))
-  push = share * 0.6 * 12.566371 * passing.dot(passing) * (1.0 - 0.015 * F64(bow))
-  load = airflow.load_on(disk, F64(bow) / 10.0)
+  push = share * 0.6 * 12.566371 * passing.dot(passing) * (1.0 - 0.003 * F64(bow))
+  load = airflow.load_on(disk, bow)
   expect load.force.dot(disk.back).is_near(push.copysign(angle), 0.01)
 
   // The air never draws the kite into itself.

@@ -14,8 +14,6 @@ pub type Ribbons = Int where 0 <= it <= longest_tail
 
 pub data Trim { knot: Knot = 0, bow: Bow = 5, tail: Ribbons = 5 }
 
-pub fn Trim.bow_share(self) -> F64 { F64(@bow) / F64(deepest_bow) }
-
 // Trims to start from. Each differs from the climber's in just one thing.
 pub table Preset | label: Str | trim: Trim {
   climber        | "Climber"  | Trim {}
