@@ -109,7 +109,7 @@ pub fn start_gust() {
 pub fn toggle_slow() { @is_slow = not @is_slow }
 pub fn toggle_paused() { @is_paused = not @is_paused }
 
-pub fn launch() {
+pub fn launch_again() {
   @outing.launch_again(@setup)
 
   // The flyer is back where they began, and no frame may be drawn from where they had run to.

@@ -33,7 +33,7 @@ pub view Stage() {
     </header>
     <Toolbar/>
     if field.outing.flight.status == :down {
-      <button class="primary launch" on.click={field.launch()}>"Launch again"</button>
+      <button class="primary launch" on.click={field.launch_again()}>"Launch again"</button>
     }
     <Footing/>
   </div>

@@ -24,7 +24,7 @@ pub fn paint(pen: Pen, lens: Lens, air: Air) {
   pen.wash(lens.horizon, lens.frame.height, ["#c9c36c", "#93a84f", "#5d8543"])
   for i in 0..9 { pine(pen, lens, i) }
   grass(pen, lens, air)
-  seeds(pen, lens, air)
+  specks(pen, lens, air)
 }
 
 fn sun(pen: Pen, lens: Lens) {
@@ -122,8 +122,8 @@ fn grass(pen: Pen, lens: Lens, air: Air) {
   pen.context.stroke()
 }
 
-// Seeds ride the wind, each with a streak as long as its speed. In still air they hang.
-fn seeds(pen: Pen, lens: Lens, air: Air) {
+// Specks ride the wind, each with a streak as long as its speed. In still air they hang.
+fn specks(pen: Pen, lens: Lens, air: Air) {
   for i in 0..45 {
     journey = (scatter(i, 1) + (air.traveled + lens.gone()) / 60.0).floor_mod(1.0)
     place = Vector {

@@ -29,8 +29,8 @@ pub data Sample {
 // since, with no gust.
 pub type Outing {
   pub readonly flight: Flight,
-  pub readonly history: List<Sample>,
-  spare_seconds: F64,
+  pub readonly history: List<Sample> = [],
+  spare_seconds: F64 = 0.0,
   is_windless: Bool = false,
   best_ticks: Size = 0,
 }
@@ -45,9 +45,7 @@ pub type Outing {
       and @flight.ticks_aloft <= @best_ticks
   }
 
-pub fn Outing.new(setup: Setup) -> Outing {
-  Outing { flight: Flight(setup), history: [], spare_seconds: 0.0 }
-}
+pub fn Outing.new(setup: Setup) -> Outing { Outing { flight: Flight(setup) } }
 
 pub fn Outing.launch_again(edit self, setup: Setup) {
   claim not @is_windless and @best_ticks == old @best_ticks
@@ -56,7 +54,7 @@ pub fn Outing.launch_again(edit self, setup: Setup) {
     and identical(@flight.runner, Runner())
   claim @flight.air.ticks_since_gust is none
 
-  self = Outing { ..Outing(setup), best_ticks: @best_ticks }
+  @start_over(Flight(setup))
 }
 
 pub fn Outing.launch_by_hand(edit self, setup: Setup) {
@@ -64,10 +62,13 @@ pub fn Outing.launch_by_hand(edit self, setup: Setup) {
   claim @flight.status == :held and @flight.ticks_aloft == 0 and identical(@flight.runner, Runner())
   claim @flight.air.ticks_since_gust is none
 
-  @flight = Flight.held(setup)
-  @history.clear()
-  @spare_seconds = 0.0
+  @start_over(Flight.held(setup))
   @is_windless = setup.wind == :still
+}
+
+// Only the record outlasts a launch.
+fn Outing.start_over(edit self, take flight: Flight) {
+  self = Outing { flight, best_ticks: @best_ticks }
 }
 
 pub fn Outing.choose_pace(edit self, pace: Pace) { @flight.choose_pace(pace) }
