@@ -1,4 +1,3 @@
-import random
 import ./helpers { Tenths, calm, fly, reach_of, settled }
 import ./trim { Preset }
 
@@ -118,19 +117,6 @@ test "no handling makes the flight blow up" (first: Setup, moves: List<(Setup, T
     fly(edit flight, 0.7, setup, reach_of(pull, step))
     expect is_sound(flight)
   }
-}
-
-test "a climber that's low in a light wind stays up when it's reeled at the turns of its swoop" {
-  set_time_limit(2m)
-
-  // A long search found these two runs of changes.
-  var dice = random.new(each(4390, 5596)), flight = Flight(Setup { wind: :light })
-  for change in 0..30 {
-    lengths = if change % 2 == 0 { max(7 + dice.below(6), 10) } else { 11 + dice.below(12) }
-    fly(edit flight, F64(dice.below(9000)) * tick, Setup { wind: :light, lengths })
-  }
-
-  expect flight.status != :down
 }
 
 // Where the kite is after a pull, a step aside and some reeling.
@@ -401,63 +387,4 @@ test "a gust doesn't make the friend let go, on any line, in any wind" {
   flight.start_gust()
   fly(edit flight, 10.0, setup)
   expect flight.status == :held
-}
-
-test "a climber in a fresh wind stays up when the reel is turned back and forth on a short line" {
-  set_time_limit(3m)
-
-  // Each step is the lengths that are asked for, and the seconds until the next.
-  steps: List<(Lengths, F64)> = each(
-    [(20, 1.0), (10, 4.0), (20, 60.0)],
-    [(20, 1.0), (10, 4.0), (20, 4.0), (10, 4.0), (20, 2.0), (10, 60.0)],
-  )
-  short = Setup { wind: :fresh, lengths: 10 }
-  var waiting = Flight(Setup {}), crashing_waits = List<Int>()
-  fly(edit waiting, 1.0, Setup {})
-  fly(edit waiting, 20.0, short)
-  for first_wait in 20..120 {
-    var flight = copy waiting
-    for (lengths, seconds) in steps { fly(edit flight, seconds, Setup { ..short, lengths }) }
-    if flight.status == :down { crashing_waits.push(first_wait) }
-    expect flight.status == :down or flight.line.in_air.size == steps[steps.size - 1].0
-    fly(edit waiting, 1.0, short)
-  }
-
-  expect crashing_waits == []
-}
-
-// The lowest that the rim comes in the next five seconds, if the line is then wound right in.
-fn lowest_to_come(flight: Flight, wind: Wind) -> F64 {
-  var ahead = copy flight, lowest = lowest_height(flight.disk)
-  for _ in 0..5 * 300 {
-    ahead.advance(Setup { wind, lengths: 10 }, Reach())
-    lowest = min(lowest, lowest_height(ahead.disk))
-  }
-
-  lowest
-}
-
-// Random reeling almost never hits the rhythm of a swoop. So each second this tries the reel both
-// ways, and goes on with the few flights that are headed lowest.
-test "in any breeze, a climber stays up for a flyer who's searching for a way to reel it down" {
-  set_time_limit(5m)
-  wind = each(Wind.light, Wind.steady, Wind.fresh)
-  var start = Flight(Setup { wind })
-  fly(edit start, each(25.0, 40.0), Setup { wind, lengths: 10 })
-  var flights: List<Flight> = [start]
-  for _ in 0..60 {
-    var tries = List<(F64, Flight)>()
-    for flight in flights {
-      for setup in [Setup { wind, lengths: 10 }, Setup { wind, lengths: 40 }] {
-        var tried = copy flight
-        fly(edit tried, 1.0, setup)
-        tries.push((lowest_to_come(tried, wind), tried))
-      }
-    }
-
-    tries.sort_with((one, other) => one.0 < other.0)
-    expect tries[0].0 > 0.0
-    tries.truncate(8)
-    flights = tries.map(tried => tried.1)
-  }
 }

@@ -1,8 +1,6 @@
-import random
 import ./air { Wind }
 import ./flight { Setup }
 import ./hand { Reach }
-import ./line { Lengths }
 import ./trim { Preset, Trim }
 
 // Flies on for some seconds, and returns the mood at the end of each.
@@ -86,65 +84,6 @@ test "letting out all the line calms a dancer to a third of its swing" {
 
 test "a deep bow and no tail together crash it" {
   expect moods_after(Setup { trim: Trim { bow: 50, tail: 0 } }).last() == :down
-}
-
-test "a climber on the shortest line stays up when all of it is let out" {
-  var flown = Outing(Setup { lengths: 10 })
-  _ = moods(edit flown, 20, Setup { lengths: 10 })
-  expect moods(edit flown, 90, Setup { lengths: 40 }).last() == :steady
-}
-
-test "the kite as it comes stays up when it's reeled all the way in, half a minute later" {
-  var flown = Outing(Setup {})
-  _ = moods(edit flown, 33, Setup {})
-  expect not moods(edit flown, 60, Setup { lengths: 10 }).has(:down)
-}
-
-type Breeze = Wind where it != :still
-type Seconds = Int where 0 <= it <= 40
-
-test "in any breeze, a climber can be reeled from any length to any other, and stays up" (
-  wind: Breeze,
-  from: Lengths,
-  to: Lengths,
-  start: Seconds,
-) {
-  set_time_limit(5m)
-  var flown = Outing(Setup { wind, lengths: from })
-  _ = moods(edit flown, start, Setup { wind, lengths: from })
-  _ = moods(edit flown, 75, Setup { wind, lengths: to })
-  expect flown.flight.status != :down and flown.flight.line.in_air.size == to
-}
-
-test "a climber stays up when the flyer turns the reel back on a short line" {
-  // Each step is the lengths that are asked for, and the seconds until the next.
-  (wind, steps) = each(
-    (Wind.light, [(20, 27), (10, 23), (40, 30)]),
-    (Wind.light, [(10, 35), (20, 6), (10, 30)]),
-    (Wind.fresh, [(10, 26), (20, 2), (10, 30)]),
-  )
-  var flown = Outing(Setup { wind, lengths: steps[0].0 })
-  for (lengths, seconds) in steps { _ = moods(edit flown, seconds, Setup { wind, lengths }) }
-  expect flown.flight.status != :down
-}
-
-test "in any breeze, a climber stays up however often it's reeled in short and let out again" (
-  wind: Breeze,
-  seed: u64,
-) {
-  set_time_limit(10m)
-  var flown = Outing(Setup { wind }), dice = random.new(seed)
-  for _ in 0..15 {
-    for lengths in [10 + dice.below(2), 11 + dice.below(30)] {
-      _ = moods(edit flown, 1 + dice.below(if lengths < 12 { 30 } else { 8 }), Setup {
-        wind,
-        lengths,
-      })
-    }
-  }
-
-  _ = moods(edit flown, 20, Setup { wind, lengths: 10 })
-  expect flown.flight.status != :down
 }
 
 test "a held kite is ready however long it waits, and is on its way up once it's let go" {

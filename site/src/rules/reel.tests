@@ -1,8 +1,12 @@
+import random
 import ./air { Air }
 import ./bead { tick }
 import ./flight { Flight, Setup }
+import ./grass { lowest_height }
 import ./hand { Reach }
 import ./helpers { fly, settled }
+import ./mood { Mood }
+import ./outing { Outing }
 import ./vector { Vector }
 
 // The reel on a bare line, with no kite.
@@ -160,4 +164,135 @@ test "the reel waits for a held kite, in or out, and turns once it's let go" {
   flight.choose_pace(:run)
   fly(edit flight, 6.0, asked)
   expect flight.holdup() is none and flight.line.in_air.size == asked.lengths
+}
+
+// The climber's promise: in a breeze, the reel alone doesn't crash it. A kite that's down stays
+// down, so these only have to look at the end of a flight.
+
+type Breeze = Wind where it != :still
+
+// The lengths that are asked for, and the seconds until the next request.
+type Request = (Lengths, Int)
+
+// A climber that's launched on the first request's line, and flown in frames, as on the page.
+fn reeled(wind: Breeze, requests: [Request]) -> Outing {
+  var flown = Outing(Setup { wind, lengths: requests[0].0 })
+  for (lengths, seconds) in requests {
+    for _ in 0..seconds * 10 { flown.advance_by(0.1, Setup { wind, lengths }, Reach()) }
+  }
+
+  flown
+}
+
+test "a climber on the shortest line stays up when all of it is let out, and then holds steady" {
+  expect Mood.of(reeled(:steady, [(10, 20), (40, 90)])) == :steady
+}
+
+test "a climber stays up when it's reeled all the way in, or the reel is turned back on a short line" {
+  (wind, requests): (Breeze, List<Request>) = each(
+    (:steady, [(20, 33), (10, 60)]),
+    (:light, [(20, 27), (10, 23), (40, 30)]),
+    (:light, [(10, 35), (20, 6), (10, 30)]),
+    (:fresh, [(10, 26), (20, 2), (10, 30)]),
+  )
+  expect reeled(wind, requests).flight.status == :flying
+}
+
+test "in any breeze, a climber can be reeled from any length to any other, and stays up" (
+  wind: Breeze,
+  from: Lengths,
+  to: Lengths,
+  start: Seconds,
+) {
+  set_time_limit(5m)
+  flight = reeled(wind, [(from, start), (to, 75)]).flight
+  expect flight.status == :flying and flight.line.in_air.size == to
+}
+
+test "in any breeze, a climber stays up however often it's reeled in short and let out again" (
+  wind: Breeze,
+  seed: u64,
+) {
+  set_time_limit(10m)
+  var requests: List<Request> = [(20, 0)], dice = random.new(seed)
+  for _ in 0..15 {
+    for lengths in [10 + dice.below(2), 11 + dice.below(30)] {
+      requests.push((lengths, 1 + dice.below(if lengths < 12 { 30 } else { 8 })))
+    }
+  }
+
+  requests.push((10, 20))
+  expect reeled(wind, requests).flight.status == :flying
+}
+
+test "a climber that's low in a light wind stays up when it's reeled at the turns of its swoop" {
+  set_time_limit(2m)
+
+  // A long search found these two runs of changes.
+  var dice = random.new(each(4390, 5596)), flight = Flight(Setup { wind: :light })
+  for change in 0..30 {
+    lengths = if change % 2 == 0 { max(7 + dice.below(6), 10) } else { 11 + dice.below(12) }
+    fly(edit flight, F64(dice.below(9000)) * tick, Setup { wind: :light, lengths })
+  }
+
+  expect flight.status == :flying
+}
+
+test "a climber in a fresh wind stays up when the reel is turned back and forth on a short line" {
+  set_time_limit(3m)
+
+  // Each step is the lengths that are asked for, and the seconds until the next.
+  steps: List<(Lengths, F64)> = each(
+    [(20, 1.0), (10, 4.0), (20, 60.0)],
+    [(20, 1.0), (10, 4.0), (20, 4.0), (10, 4.0), (20, 2.0), (10, 60.0)],
+  )
+  short = Setup { wind: :fresh, lengths: 10 }
+  var waiting = Flight(Setup {}), crashing_waits = List<Int>()
+  fly(edit waiting, 1.0, Setup {})
+  fly(edit waiting, 20.0, short)
+  for first_wait in 20..120 {
+    var flight = copy waiting
+    for (lengths, seconds) in steps { fly(edit flight, seconds, Setup { ..short, lengths }) }
+    if flight.status == :down { crashing_waits.push(first_wait) }
+    expect flight.status == :down or flight.line.in_air.size == steps[steps.size - 1].0
+    fly(edit waiting, 1.0, short)
+  }
+
+  expect crashing_waits == []
+}
+
+// The lowest that the rim comes in the next five seconds, if the line is then wound right in.
+fn lowest_to_come(flight: Flight, wind: Wind) -> F64 {
+  var ahead = copy flight, lowest = lowest_height(flight.disk)
+  for _ in 0..5 * 300 {
+    ahead.advance(Setup { wind, lengths: 10 }, Reach())
+    lowest = min(lowest, lowest_height(ahead.disk))
+  }
+
+  lowest
+}
+
+// Random reeling almost never hits the rhythm of a swoop. So each second this tries the reel both
+// ways, and goes on with the few flights that are headed lowest.
+test "in any breeze, a climber stays up for a flyer who's searching for a way to reel it down" {
+  set_time_limit(5m)
+  wind = each(Wind.light, Wind.steady, Wind.fresh)
+  var start = Flight(Setup { wind })
+  fly(edit start, each(25.0, 40.0), Setup { wind, lengths: 10 })
+  var flights: List<Flight> = [start]
+  for _ in 0..60 {
+    var tries = List<(F64, Flight)>()
+    for flight in flights {
+      for setup in [Setup { wind, lengths: 10 }, Setup { wind, lengths: 40 }] {
+        var tried = copy flight
+        fly(edit tried, 1.0, setup)
+        tries.push((lowest_to_come(tried, wind), tried))
+      }
+    }
+
+    tries.sort_with((one, other) => one.0 < other.0)
+    expect tries[0].0 > 0.0
+    tries.truncate(8)
+    flights = tries.map(tried => tried.1)
+  }
 }
