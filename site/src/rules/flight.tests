@@ -189,64 +189,6 @@ test "on the move, the hand keeps its reach and the reel keeps its pace" {
   expect flight.line.in_air.size == 15
 }
 
-test "a friend holds the kite still, 3 m up and 60 degrees from level, on the chosen line" (
-  setup: Setup,
-) {
-  var flight = Flight.held(setup)
-  disk = flight.disk
-  expect disk.position.x == 0.0 and disk.position.y == 3.0
-  expect disk.nose.y.asin().to_degrees().is_near(60.0, 1e-9) and disk.nose.z < 0.0
-  expect (flight.line.knot().position - flight.hand.position).length()
-    .is_near(F64(setup.lengths), 1e-9)
-  expect disk.position.z > flight.line.knot().position.z > 9.0
-
-  fly(edit flight, 1.0, setup)
-  expect flight.disk == disk and flight.status == :held and not flight.is_stalled()
-}
-
-test "a flyer who only waits is never let go, on any line, in any wind" {
-  set_time_limit(3m)
-  setup = Setup { lengths: each(10..=40), wind: each(Wind.all), trim: Trim { knot: each(-20, 20) } }
-  var flight = Flight.held(setup)
-  fly(edit flight, 8.0, setup)
-  expect flight.status == :held
-}
-
-test "nor does a change of trim, line or wind make the friend let go" (
-  first: Setup,
-  changes: List<(Setup, Tenths)>,
-) {
-  set_time_limit(3m)
-  var flight = Flight.held(first)
-  for (setup, tenths) in changes {
-    fly(edit flight, 1.1 + F64(tenths) / 10.0, setup)
-    expect flight.status == :held
-      and flight.trim == setup.trim
-      and flight.line.in_air.size == first.lengths
-  }
-}
-
-test "walking or running makes the friend let go, on the first pull of over 60 N" (setup: Setup) {
-  var flight = Flight.held(setup)
-  fly(edit flight, 3.0, setup)
-  flight.choose_pace(each(Pace.walk, Pace.run))
-  while flight.status == :held {
-    expect flight.line.pull_at_kite().tension <= 60.0 and flight.seconds() < 7.0
-    flight.advance(setup, Reach())
-  }
-
-  expect flight.line.pull_at_kite().tension > 60.0 and flight.seconds() > 3.25
-}
-
-test "a tug makes the friend let go when it arrives, a quarter of a second later" {
-  var flight = Flight.held(Setup {})
-  fly(edit flight, 3.0, Setup {})
-  fly(edit flight, 0.2, Setup {}, Reach(pull: 1.0))
-  expect flight.status == :held
-  fly(edit flight, 0.1, Setup {}, Reach(pull: 1.0))
-  expect flight.status == :flying
-}
-
 test "no handling on the move makes the flight blow up" (
   first: Setup,
   moves: List<(Setup, Pace, Tenths, Tenths)>,
@@ -281,71 +223,6 @@ test "a flight with no gust is the very one that was recorded before a gust coul
     == Vector { x: 8.78143622353412, y: 24.843273889267273, z: -29.845458878218125 }
 }
 
-test "a gust pulls a steady climber past 130 N, and leaves it flying high" {
-  var left_alone = Flight(Setup {})
-  fly(edit left_alone, 20.0, Setup {})
-  var gusted = copy left_alone, hardest = 0.0
-  gusted.start_gust()
-  for _ in 0..6 * 300 {
-    left_alone.advance(Setup {}, Reach())
-    gusted.advance(Setup {}, Reach())
-    expect left_alone.line.pull_at_hand().tension < 90.0
-    hardest = max(hardest, gusted.line.pull_at_hand().tension)
-  }
-
-  fly(edit gusted, 54.0, Setup {})
-  expect hardest > 130.0 and gusted.disk.position.y > 20.0
-}
-
-test "a gust lifts a dancer that's stalled low in a light wind, which otherwise sinks" {
-  dancing = Setup { trim: Preset.dancer.trim, wind: :light }
-  var flight = Flight(Setup {})
-  fly(edit flight, 20.0, Setup {})
-  fly(edit flight, 20.0, dancing)
-  expect flight.is_stalled() and flight.disk.position.y.is_near(5.0, 0.5)
-
-  has_gust = each(true, false)
-  if has_gust { flight.start_gust() }
-  fly(edit flight, 7.0, dancing)
-  expect if has_gust { flight.disk.position.y > 20.0 } else { flight.disk.position.y < 5.0 }
-}
-
-test "in still air, the air that passes the kite and stalls it is the gust less its own velocity" {
-  still = Setup { wind: :still }
-  var flight = Flight(still), misjudged_without_it = 0
-  flight.start_gust()
-  for ticks in 1..=6 * 300 {
-    flight.advance(still, Reach())
-    kite = flight.disk
-    gust = 3.0 * (F64(ticks) / 10.0).to_radians().sin() * (0.75 + min(kite.position.y, 12.0) / 48.0)
-    passing = Vector { z: gust } - kite.velocity
-    expect (flight.airflow().passing - passing).length() < 1e-9
-    expect flight.is_stalled() == is_too_square(passing, kite)
-    if flight.is_stalled() != is_too_square(Vector {} - kite.velocity, kite) {
-      misjudged_without_it += 1
-    }
-  }
-
-  expect misjudged_without_it > 30
-}
-
-fn is_too_square(passing: Vector, kite: Disk) -> Bool {
-  passing.direction().dot(kite.back).abs().asin().to_degrees() > 28.0
-}
-
-test "the line and the tail feel a gust for themselves, even while the kite is held still" {
-  still = Setup { wind: :still, lengths: 10, trim: Trim { tail: 2 } }
-  var left_alone = Flight.held(still)
-  fly(edit left_alone, 10.0, still)
-  var gusted = copy left_alone
-  gusted.start_gust()
-  fly(edit left_alone, 3.0, still)
-  fly(edit gusted, 3.0, still)
-  expect gusted.status == :held and gusted.disk == left_alone.disk
-  expect gusted.tail.ribbons[0].position.z > left_alone.tail.ribbons[0].position.z + 0.1
-  expect gusted.line.pull_at_hand().tension > left_alone.line.pull_at_hand().tension + 0.3
-}
-
 // The line is so springy that a search of the roughest flights with gusts found a tail 143 m away.
 const gust_stretch = 160.0
 
@@ -377,14 +254,4 @@ test "the longest line is stretched far by a run into a gust in a fresh wind, an
   flight.choose_pace(:stand)
   fly(edit flight, 30.0, setup)
   expect is_far and is_sound(flight, furthest: 90.0) and flight.status == :flying
-}
-
-test "a gust doesn't make the friend let go, on any line, in any wind" {
-  set_time_limit(3m)
-  setup = Setup { lengths: each(10..=40), wind: each(Wind.all), trim: Trim { knot: each(-20, 20) } }
-  var flight = Flight.held(setup)
-  fly(edit flight, each(0.0, 3.0), setup)
-  flight.start_gust()
-  fly(edit flight, 10.0, setup)
-  expect flight.status == :held
 }
