@@ -22,6 +22,22 @@ fn is_in_frame(lens: Lens, place: Vector) -> Bool {
   0.0 < point.x < lens.frame.width and 0.0 < point.y < lens.frame.height
 }
 
+const frames = [
+  Frame { width: 1200.0, height: 600.0 },
+  Frame { width: 390.0, height: 450.0 },
+  Frame { width: 390.0, height: 400.0 },
+]
+
+// Flies on by some seconds with the camera following, which has to keep both in every frame.
+fn film(edit outing: Outing, edit camera: Camera, seconds: F64, setup: Setup) {
+  outing.advance_by(seconds, setup, Reach())
+  camera.follow(outing, seconds)
+  for frame in frames {
+    expect is_in_frame(camera.lens(frame), outing.flight.disk.position)
+    expect is_in_frame(camera.lens(frame), outing.flight.hand.position)
+  }
+}
+
 test "the flyer and the kite stay in the frame, on a wide screen or a tall one" {
   setup = each(
     Setup { trim: Trim { bow: 50, tail: 0 } },
@@ -31,14 +47,7 @@ test "the flyer and the kite stay in the frame, on a wide screen or a tall one" 
   )
   var outing = Outing(Setup {})
   var camera = Camera(outing)
-  for _ in 0..1200 {
-    outing.advance_by(0.05, setup, Reach())
-    camera.follow(outing, 0.05)
-    for frame in [Frame { width: 1200.0, height: 600.0 }, Frame { width: 390.0, height: 450.0 }] {
-      expect is_in_frame(camera.lens(frame), outing.flight.disk.position)
-      expect is_in_frame(camera.lens(frame), outing.flight.hand.position)
-    }
-  }
+  for _ in 0..1200 { film(edit outing, edit camera, 0.05, setup) }
 }
 
 type Tenths = Int where 0 <= it <= 60
@@ -53,14 +62,7 @@ test "they stay in the frame at any pace, after a launch by hand" (
   var camera = Camera(outing)
   for (pace, tenths) in [(Pace.run, Tenths(60))] + paces {
     outing.choose_pace(pace)
-    for _ in 0..tenths {
-      outing.advance_by(0.1, setup, Reach())
-      camera.follow(outing, 0.1)
-      for frame in [Frame { width: 1200.0, height: 600.0 }, Frame { width: 390.0, height: 400.0 }] {
-        expect is_in_frame(camera.lens(frame), outing.flight.disk.position)
-        expect is_in_frame(camera.lens(frame), outing.flight.hand.position)
-      }
-    }
+    for _ in 0..tenths { film(edit outing, edit camera, 0.1, setup) }
   }
 }
 
@@ -71,12 +73,7 @@ test "they stay in the frame through gust after gust, at any pace" (setup: Setup
   outing.choose_pace(pace)
   for _ in 0..200 {
     outing.start_gust()
-    outing.advance_by(0.1, setup, Reach())
-    camera.follow(outing, 0.1)
-    for frame in [Frame { width: 1200.0, height: 600.0 }, Frame { width: 390.0, height: 400.0 }] {
-      expect is_in_frame(camera.lens(frame), outing.flight.disk.position)
-      expect is_in_frame(camera.lens(frame), outing.flight.hand.position)
-    }
+    film(edit outing, edit camera, 0.1, setup)
   }
 }
 

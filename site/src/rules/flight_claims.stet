@@ -172,11 +172,7 @@ spec fn kite_after_tick(
 ) -> Disk {
   var kite = before.disk
   airflow = Airflow(air.wind_at(kite.position), kite)
-  var load = if before.status == :down {
-    grass_load(kite)
-  } else {
-    airflow.load_on(kite, trim.bow)
-  }
+  var load = if before.status == :down { grass_load(kite) } else { airflow.load_on(kite, trim.bow) }
 
   load.add(force_if_taut(before, bridle, :left), kite.arm_to(Leg.left.anchor))
   load.add(force_if_taut(before, bridle, :right), kite.arm_to(Leg.right.anchor))
