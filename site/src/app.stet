@@ -1,7 +1,7 @@
 import browser
 import widgets/tooltips
-import ./field
 import ./gauges { Gauges }
+import ./keys
 import ./panel { Panel }
 import ./sound { BrowserSpeaker, Speaker }
 import ./stage { Stage }
@@ -18,9 +18,9 @@ view Page() {
   <main
     class="light"
     class.tipless={@is_tip_hidden}
-    on.keydown={field.press_key(event)}
-    on.keyup={field.release_key(event)}
-    on.mouseup={field.free_space_bar()}
+    on.keydown={keys.press(event)}
+    on.keyup={keys.release(event)}
+    on.mouseup={keys.free_space_bar()}
     on.pointerover={@is_tip_hidden = is_on_tipless_control(event)}
     on.focusin={@is_tip_hidden = false}
   >

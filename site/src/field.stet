@@ -1,6 +1,4 @@
 // The state of the page: what the flyer has chosen, and the flight that follows from it.
-import browser
-import widgets/shortcuts
 import ./paint/camera { Camera }
 import ./rules/air { Wind }
 import ./rules/flight { Flight, Setup }
@@ -14,17 +12,11 @@ import ./rules/trim { Trim, deepest_bow, longest_slide, longest_tail }
 
 const slow_motion = 0.25
 
-type Shortcut = pace(Pace) | gust
-
-const letter_keys = Pace.all.flat_map(pace => in_either_case(:pace(pace), pace.label, pace.letter))
-  + in_either_case(:gust, "Gust", "g")
-
 pub var setup = Setup {}
 pub var outing = Outing(Setup {})
 pub var camera = Camera(Outing(Setup {}))
 pub var grip = Grip()
 pub var is_slow = false
-var letter_listener = shortcuts.Listener()
 
 // Someone who has asked for less motion starts the flight themselves.
 pub var is_paused = Window.matches_media("(prefers-reduced-motion: reduce)")
@@ -133,6 +125,13 @@ pub fn tug() {
   @is_paused = false
 }
 
+pub fn hold_key(key: Key) {
+  @grip.hold_key(key)
+  @is_paused = false
+}
+
+pub fn release_key(key: Key) { @grip.release_key(key) }
+
 pub fn press(event: PointerEvent) {
   if event.button != 0 { return }
   @grip.press(event.id, (event.x, event.y))
@@ -142,46 +141,3 @@ pub fn press(event: PointerEvent) {
 pub fn move(event: PointerEvent) { @grip.move(event.id, (event.x, event.y)) }
 pub fn lift(event: PointerEvent) { @grip.lift(event.id) }
 pub fn cancel(event: PointerEvent) { @grip.cancel(event.id) }
-
-// A button that has the focus keeps Space for itself, and a slider keeps the arrows.
-pub fn press_key(event: KeyEvent) {
-  if event.ctrl or event.alt or event.meta { return }
-  if @letter_listener.press(event, letter_keys) is some(shortcut) {
-    // A key that's held down mustn't start a new run or gust as soon as one is on offer again.
-    if event.repeat { return }
-    match shortcut {
-      :pace(chosen) => set_pace(chosen)
-      :gust => start_gust()
-    }
-  } else if event.key == " " and not is_focused("button") {
-    event.prevent_default()
-    if not event.repeat { tug() }
-  } else if arrow_of(event) is some(key) and not is_focused("input") {
-    event.prevent_default()
-    @grip.hold_key(key)
-    @is_paused = false
-  }
-}
-
-pub fn release_key(event: KeyEvent) {
-  if arrow_of(event) is some(key) { @grip.release_key(key) }
-}
-
-// A button that's clicked would otherwise keep the focus, and the next Space would press it again
-// and not tug. Call this on a mouseup, since a tap moves the focus only after its pointerup.
-pub fn free_space_bar() { take_focus_from("button") }
-
-// A slider that's let go would likewise keep the arrows, and pulling would change its setting.
-pub fn free_arrows() { take_focus_from("input") }
-
-fn take_focus_from(selector: Str) {
-  if is_focused(selector) { document.active_element?.as<HTMLElement>()?.blur() }
-}
-
-fn in_either_case(id: Shortcut, label: Str, letter: Str) -> List<shortcuts.Command<Shortcut>> {
-  ["", "shift+"].map(shift => shortcuts.Command { id, label, keys: "{shift}{letter}" })
-}
-
-fn arrow_of(event: KeyEvent) -> Key? { Key.all.first_where(key => key.event_key == event.key) }
-
-fn is_focused(selector: Str) -> Bool { document.active_element?.matches(selector) else false }

@@ -1,6 +1,7 @@
 // The controls beside the field.
 import ./bridle_view { BridleView }
 import ./field
+import ./keys
 import ./rules/air { Wind }
 import ./rules/line { fewest_in_air, total_lengths }
 import ./rules/reel { is_reel_wanted }
@@ -115,7 +116,7 @@ view Slider(label: Str, amount: Int, words: Str, least: Int, most: Int, on.slide
 
   fn let_go(setting: Int?) {
     set(setting)
-    field.free_arrows()
+    keys.free_arrows()
   }
 
   // A swipe ends with no click. A tap, or a click on the label, moves the focus after its
@@ -143,7 +144,7 @@ view Slider(label: Str, amount: Int, words: Str, least: Int, most: Int, on.slide
       on.touchend={@is_touched = is_still_touched(event)}
       on.touchcancel={@is_touched = is_still_touched(event)}
       on.input={hear(value)}
-      on.click={field.free_arrows()}
+      on.click={keys.free_arrows()}
     />
   </label>
 }
