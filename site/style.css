@@ -86,6 +86,8 @@ aside button { min-width: 0; padding-inline: 0; color: var(--ink); background: v
 aside button:hover { border-color: var(--ink) }
 aside button[aria-pressed="true"] { color: var(--paper); background: var(--ink); border-color: var(--ink) }
 .presets { display: grid; grid-template-columns: repeat(3, 1fr); gap: 0.4rem }
+.slidable { display: block }
+
 .closeup { position: relative }
 .closeup canvas { display: block; width: 100%; height: clamp(10rem, 100dvh - 32.6rem, 13.5rem); border-radius: 0.5rem; cursor: ew-resize; touch-action: pan-y }
 .closeup figcaption { position: absolute; right: 0.4rem; bottom: 3.2rem; padding: 0.1rem 0.5rem; border-radius: 1rem; color: var(--ink); background: rgb(251 241 220 / 0.75); pointer-events: none }
@@ -95,9 +97,10 @@ aside button[aria-pressed="true"] { color: var(--paper); background: var(--ink);
 .legs .slack { font-style: italic; color: var(--vermilion) }
 .winds { display: grid; grid-template-columns: 3rem repeat(4, 1fr); gap: 0.4rem; align-items: center; font-weight: 600 }
 .slider { display: grid; grid-template-columns: auto 1fr; gap: 0.2rem 0.5rem; align-items: baseline; font-weight: 600 }
-.slider span { grid-area: 1 / 1 }
+.slider span:first-child { grid-area: 1 / 1 }
 .slider small { grid-area: 1 / 2; justify-self: end; font-weight: 400; color: var(--faded-ink) }
-.slider input { grid-column: 1 / -1; width: 100%; margin: 0; accent-color: var(--vermilion) }
+.slider .slidable { grid-column: 1 / -1 }
+.slider input { display: block; width: 100%; margin: 0; accent-color: var(--vermilion) }
 .reel { display: grid; gap: 0.35rem; padding-top: 0.8rem; border-top: 1px solid var(--rule) }
 .reel p { margin: 0; font-size: 0.8rem; color: var(--faded-ink); text-align: center; font-variant-numeric: tabular-nums }
 /* This keeps its row while it's empty, so that the controls below it stay put. */

@@ -4,37 +4,34 @@ import ./field
 import ./paint/closeup
 import ./paint/pen { keep_painted }
 import ./rules/slide { Slide }
-import ./touch { is_page_scrolling }
+import ./slidable { Slidable }
 
 const pixels_a_centimeter = 2.0
 
 pub view BridleView() {
   var slide = Slide()
 
-  fn set(knot: Int?) {
-    if knot is some(chosen) { field.set_knot(chosen) }
-  }
-
-  fn follow(event: PointerEvent) {
+  // The canvas hears each move before Slidable does. So when a move turns out to begin a drag, it's
+  // this place that's set, and not the one before. `set_knot` stops at the ends of the knot's
+  // range.
+  fn aim_knot(event: PointerEvent) {
     hold = @slide.hold_of(event) else return
     pixels = event.client_x - hold.start.0
-    centimeters = (pixels / pixels_a_centimeter).round().to_int_clamped(-999, 999)
-    set(@slide.want(hold.before + centimeters))
-    set(@slide.move(event))
+    centimeters = (pixels / pixels_a_centimeter).round().to_int_clamped()
+    if @slide.want(hold.before + centimeters) is some(knot) { field.set_knot(knot) }
   }
 
   <figure class="closeup">
-    <canvas
-      id="bridle"
-      role="img"
-      aria-label="The kite and its bridle from the side, in the air that passes them"
-      on.mount={await keep_painted(element, pen => closeup.paint(pen, field.outing.flight))}
-      on.pointerdown={@slide.press(event, field.setup.trim.knot)}
-      on.touchstart={if is_page_scrolling(event) { @slide.brake() }}
-      on.pointermove={follow(event)}
-      on.pointerup={set(@slide.lift(event))}
-      on.pointercancel={set(@slide.cancel(event))}
-    ></canvas>
+    <Slidable slide={edit @slide} on.slide={field.set_knot(value)}>
+      <canvas
+        id="bridle"
+        role="img"
+        aria-label="The kite and its bridle from the side, in the air that passes them"
+        on.mount={await keep_painted(element, pen => closeup.paint(pen, field.outing.flight))}
+        on.pointerdown={@slide.press(event, field.setup.trim.knot)}
+        on.pointermove={aim_knot(event)}
+      ></canvas>
+    </Slidable>
     <figcaption>
       if field.is_trim_unseen { "Unpause to see the new trim" } else { "Drag the gold knot" }
     </figcaption>

@@ -9,7 +9,7 @@ import ./rules/slide { Slide }
 import ./rules/trim {
   Preset, deepest_bow, describe_bow, describe_knot, describe_tail, longest_slide, longest_tail,
 }
-import ./touch { is_still_touched, is_page_scrolling }
+import ./slidable { Slidable }
 
 pub view Panel() {
   <aside aria-label="Trim, line and wind">
@@ -102,49 +102,24 @@ view Winds() {
 
 view Slider(label: Str, amount: Int, words: Str, least: Int, most: Int, on.slide: Int) {
   var slide = Slide()
-  var is_touched = false
-
-  fn set(setting: Int?) {
-    if setting is some(chosen) { on.slide(chosen) }
-  }
-
-  // The browser moves a slider to any finger that lands on it, even in the middle of a scroll,
-  // when that finger sends no pointer events.
-  fn hear(setting: Int) {
-    if @slide.is_held() { set(@slide.want(setting)) } else if not @is_touched { set(setting) }
-  }
-
-  fn let_go(setting: Int?) {
-    set(setting)
-    keys.free_arrows()
-  }
 
   // A swipe ends with no click. A tap, or a click on the label, moves the focus after its
   // pointerup.
-  <label
-    class="slider"
-    on.pointermove={set(@slide.move(event))}
-    on.pointerup={let_go(@slide.lift(event))}
-    on.pointercancel={let_go(@slide.cancel(event))}
-  >
+  <label class="slider" on.pointerup={keys.free_arrows()} on.pointercancel={keys.free_arrows()}>
     <span>{label}</span>
     <small>{words}</small>
-    <input
-      type="range"
-      aria-label={label}
-      aria-valuetext={words}
-      min={least}
-      max={most}
-      value={amount}
-      on.pointerdown={@slide.press(event, amount)}
-      on.touchstart={
-        @is_touched = true
-        if is_page_scrolling(event) { @slide.brake() }
-      }
-      on.touchend={@is_touched = is_still_touched(event)}
-      on.touchcancel={@is_touched = is_still_touched(event)}
-      on.input={hear(value)}
-      on.click={keys.free_arrows()}
-    />
+    <Slidable slide={edit @slide} on.slide={on.slide(value)}>
+      <input
+        type="range"
+        aria-label={label}
+        aria-valuetext={words}
+        min={least}
+        max={most}
+        value={amount}
+        on.pointerdown={@slide.press(event, amount)}
+        on.input={if @slide.want(value) is some(chosen) { on.slide(chosen) }}
+        on.click={keys.free_arrows()}
+      />
+    </Slidable>
   </label>
 }

@@ -27,10 +27,24 @@ test "a finger is dragging once it has gone over sixteen pixels, more across tha
 
 test "a finger that only stops the page from scrolling is no tap, but can go on to drag" {
   var tapping = touched(), braking = touched(), dragging = touched()
-  braking.brake()
-  dragging.brake()
+  tapping.start_touch(false)
+  braking.start_touch(true)
+  dragging.start_touch(true)
   expect tapping.lift(finger_at(0.0, 0.0)) == 9 and braking.lift(finger_at(0.0, 0.0)) is none
   expect dragging.move(finger_at(20.0, 0.0)) == 9
+}
+
+test "while any finger of a scroll is on a slider it sets nothing, and then the keyboard does" {
+  var slide = touched()
+  slide.start_touch(false)
+  expect slide.cancel(finger_at(0.0, 40.0)) is none and slide.want(3) is none
+
+  // A second finger lands in the middle of the scroll, and outstays the first.
+  slide.start_touch(true)
+  slide.end_touch(true)
+  expect slide.want(12) is none
+  slide.end_touch(false)
+  expect slide.want(6) == 6
 }
 
 test "a pen waits as a finger does, and a mouse doesn't" {
