@@ -1,5 +1,8 @@
 import test_tabs { BrowserTab, css, open_blank_tab, open_tab, wait }
-import ./helpers { figure_in, mood_in, open_field, open_steady }
+import ./helpers {
+  figure_in, hardest_pull, is_paused, is_pressed, mood_in, open_field, open_steady,
+  open_touch_screen,
+}
 
 with test_tabs
 
@@ -26,18 +29,6 @@ test "the kite climbs and settles, and the gauges agree with each other" {
   expect not tab.is_visible("Launch again")
 }
 
-// The hardest pull that the hand's gauge shows in the next second. The wind alone keeps it under
-// 105 N.
-fn hardest_pull(tab: BrowserTab) -> Int {
-  var hardest = 0
-  for _ in 0..5 {
-    wait(200ms)
-    hardest = max(hardest, figure_in(tab, "#at-hand"))
-  }
-
-  hardest
-}
-
 test "a tap, the button, Space, the down arrow and a drag each pull on the line" {
   set_time_limit(3m)
   tab = open_steady()
@@ -61,14 +52,14 @@ test "Space still tugs after a button has been clicked, and doesn't press that a
   tab = open_steady()
   tab.click("Hum")
   tab.press("space")
-  expect hardest_pull(tab) > 140 and tab.attribute("Hum", "aria-pressed") == "true"
+  expect hardest_pull(tab) > 140 and is_pressed(tab, "Hum")
 }
 
 test "Space doesn't press a button again after a finger has tapped it" {
   tab = open_field()
   tab.tap("Slow")
   tab.press("space")
-  expect tab.attribute("Slow", "aria-pressed") == "true"
+  expect is_pressed(tab, "Slow")
 }
 
 test "a button keeps the focus if the keyboard pressed it, and never if a mouse or a finger did" {
@@ -85,10 +76,7 @@ test "a button keeps the focus if the keyboard pressed it, and never if a mouse 
 }
 
 test "a touch that's interrupted lets go of the line without tugging it" {
-  tab = open_blank_tab()
-  tab.add_touch_screen()
-  tab.visit("/")
-  tab.set_frame_rate(10)
+  tab = open_touch_screen(1280, 800)
   wait(18s)
   tab.finger_down(css("#sky"), 300.0, 200.0)
   expect tab.count(css("#sky.held")) == 1
@@ -119,10 +107,10 @@ test "a pause holds the kite where it is, until the line is tugged" {
   tab = open_field()
   tab.click("Pause")
   wait(5s)
-  expect figure_in(tab, "#height") == 16 and tab.attribute("Pause", "aria-pressed") == "true"
+  expect figure_in(tab, "#height") == 16 and is_paused(tab)
   tab.click("Tug")
   wait(4s)
-  expect figure_in(tab, "#height") > 19 and tab.attribute("Pause", "aria-pressed") == "false"
+  expect figure_in(tab, "#height") > 19 and not is_paused(tab)
 }
 
 test "in slow motion, the two seconds of the launch take eight" {
@@ -148,9 +136,9 @@ test "someone who asks for less motion gets a still picture at first" {
 
 test "the hum is off until it's asked for, and can be turned off again" {
   tab = open_field()
-  for expected in ["false", "true", "false"] {
+  for is_on in [false, true, false] {
     wait(300ms)
-    expect tab.attribute("Hum", "aria-pressed") == expected
+    expect is_pressed(tab, "Hum") == is_on
     tab.click("Hum")
   }
 }

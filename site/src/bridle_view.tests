@@ -1,6 +1,5 @@
 import test_tabs { BrowserTab, css, wait }
-import ./helpers { Twin, figure_in, open_field, open_steady, text_of }
-import ./rules/flight { Setup }
+import ./helpers { figure_in, is_paused, open_field, open_paused, open_steady, text_of }
 
 with test_tabs
 
@@ -114,7 +113,7 @@ test "only the first finger slides the knot, and only if its drag is finished" {
 fn caption_in(tab: BrowserTab) -> Text { text_of(tab, ".closeup figcaption") }
 
 test "in a pause, the caption says to unpause just while the chosen trim isn't the flying one" {
-  tab = Twin(Setup {}).tab
+  tab = open_paused()
   tab.click("Fresh")
   tab.type("Line to let out", "30")
   expect caption_in(tab) == "Drag the gold knot"
@@ -122,7 +121,7 @@ test "in a pause, the caption says to unpause just while the chosen trim isn't t
   tab.click("Dragon")
   wait(1s)
   expect caption_in(tab) == "Unpause to see the new trim"
-  expect tab.attribute("Pause", "aria-pressed") == "true"
+  expect is_paused(tab)
   tab.click("Light")
   expect caption_in(tab) == "Unpause to see the new trim"
   tab.click("Climber")
@@ -141,7 +140,7 @@ test "in a pause, the caption says to unpause just while the chosen trim isn't t
 }
 
 test "dragging the gold knot or bowing the spars in a pause says to unpause too" {
-  tab = Twin(Setup {}).tab
+  tab = open_paused()
   if each(true, false) {
     tab.point_at(css("#bridle"), 90.0, 120.0)
     tab.pointer_down()

@@ -1,5 +1,7 @@
 import test_tabs { BrowserTab, becomes_true, css, wait }
-import ./helpers { Twin, figure_in, is_paused, mood_in, open_field, text_of }
+import ./helpers {
+  Twin, figure_in, hardest_pull, is_paused, mood_in, open_field, open_paused, text_of,
+}
 import ./paint/camera { Point }
 import ./rules/flight { Setup }
 import ./rules/grip { Grip }
@@ -63,14 +65,14 @@ test "the browser's own shortcuts and the right button leave the line alone" {
   var twin = Twin(Setup {})
   for keys in ["ctrl+down", "alt+up", "meta+space"] { twin.tab.press(keys) }
   twin.tab.right_click(css("#sky"))
-  expect twin.tab.attribute("Pause", "aria-pressed") == "true"
+  expect is_paused(twin.tab)
   twin.fly(3)
   expect is_in_step(twin)
 }
 
 // The pull at the hand after a tug and four frames, each of which moves the flight on by 0.1 s.
 fn pull_late_in_a_tug(frames_a_second: Int) -> Int {
-  tab = Twin(Setup {}).tab
+  tab = open_paused()
   tab.set_frame_rate(frames_a_second)
   wait(1s)
   tab.press_in("Tug", "enter")
@@ -119,12 +121,7 @@ test "Gust pulls a steady climber past 130 N, and leaves it high in the wind tha
   wait(20s)
   has_gust = each(true, false)
   if has_gust { tab.click("Gust") }
-  var hardest = 0
-  for _ in 0..30 {
-    wait(200ms)
-    hardest = max(hardest, figure_in(tab, "#at-hand"))
-  }
-
+  hardest = hardest_pull(tab, seconds: 6)
   expect if has_gust { hardest > 130 } else { hardest < 90 }
   wait(54s)
   expect figure_in(tab, "#height") > 20 and chosen_wind(tab) == "Steady"

@@ -26,6 +26,16 @@ pub fn open_touch_screen(width: Int, height: Int) -> BrowserTab {
   tab
 }
 
+// A tab whose flight hasn't begun, since it opens paused for someone who asks for less motion.
+pub fn open_paused() -> BrowserTab {
+  tab = open_blank_tab()
+  tab.set_reduced_motion(true)
+  tab.visit("/")
+  tab.resize(1280, 800)
+  tab.set_frame_rate(10)
+  tab
+}
+
 // A tab whose kite has finished climbing.
 pub fn open_steady() -> BrowserTab {
   tab = open_field()
@@ -52,17 +62,33 @@ pub fn holdup_in(tab: BrowserTab) -> Text { tab.texts(css("#holdup")).join("") }
 
 pub fn pace_in(tab: BrowserTab) -> Text { text_of(tab, ".paces [aria-pressed=true]") }
 
-pub fn is_paused(tab: BrowserTab) -> Bool { tab.attribute("Pause", "aria-pressed") == "true" }
+pub fn is_pressed(tab: BrowserTab, button: Str) -> Bool {
+  state = tab.attribute(button, "aria-pressed")
+  expect state == "true" or state == "false"
+  state == "true"
+}
+
+pub fn is_paused(tab: BrowserTab) -> Bool { is_pressed(tab, "Pause") }
+
+// The hardest pull that the hand's gauge shows in the next few seconds, while any key that's held
+// down repeats. The wind alone keeps a steady climber's under 105 N.
+pub fn hardest_pull(tab: BrowserTab, seconds: Int = 1, held_key: Str? = none) -> Int {
+  var hardest = 0
+  for _ in 0..seconds * 5 {
+    wait(200ms)
+    if held_key is some(key) { tab.key_repeat(key) }
+    hardest = max(hardest, figure_in(tab, "#at-hand"))
+  }
+
+  hardest
+}
 
 // A paused tab, and the same flight flown beside it, which says just what the tab should show.
 pub data Twin { tab: BrowserTab, setup: Setup, outing: Outing, camera: Camera }
 
 pub fn Twin.new(setup: Setup) -> Twin {
-  tab = open_blank_tab()
-  tab.set_reduced_motion(true)
-  tab.visit("/")
+  tab = open_paused()
   tab.resize(1280, 800, pixel_ratio: 2.0)
-  tab.set_frame_rate(10)
   tab.type("Bridle knot", "{setup.trim.knot}")
   tab.type("Bow of the spars", "{setup.trim.bow}")
   tab.type("Tail", "{setup.trim.tail}")
@@ -75,7 +101,7 @@ pub fn Twin.new(setup: Setup) -> Twin {
 // Flies both on by some tenths of a second. `reach` is what the tab's keys or pointer should mean.
 pub fn Twin.fly(edit self, frames: Int, reach: Reach = Reach()) {
   // The keyboard leaves the pointer free for a drag, which will already have ended the pause.
-  if @tab.attribute("Pause", "aria-pressed") == "true" { @tab.press_in("Pause", "enter") }
+  if is_paused(@tab) { @tab.press_in("Pause", "enter") }
   wait(100ms * frames)
   @tab.press_in("Pause", "enter")
 

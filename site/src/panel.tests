@@ -1,7 +1,8 @@
 import sim { always }
 import test_tabs { BrowserTab, becomes_true, css, wait }
 import ./helpers {
-  advice_in, figure_in, holdup_in, mood_in, open_field, open_steady, open_touch_screen, text_of,
+  advice_in, figure_in, hardest_pull, holdup_in, is_paused, mood_in, open_field, open_steady,
+  open_touch_screen, text_of,
 }
 import ./paint/camera { Point }
 
@@ -208,7 +209,7 @@ test "a slider keeps the arrow keys, and a button keeps Space" {
   expect pressed(tab) == ["Dancer", "Steady"]
 
   // Had either key reached the line too, it would have ended the pause.
-  expect tab.attribute("Pause", "aria-pressed") == "true"
+  expect is_paused(tab)
 }
 
 test "once Tail has been dragged to eight ribbons, the down arrow pulls and leaves them on" {
@@ -222,14 +223,8 @@ test "once Tail has been dragged to eight ribbons, the down arrow pulls and leav
   expect slider_words(tab)[2] == "8 ribbons"
 
   tab.key_down("down")
-  var hardest_pull = 0
-  for _ in 0..5 {
-    wait(200ms)
-    tab.key_repeat("down")
-    hardest_pull = max(hardest_pull, figure_in(tab, "#at-hand"))
-  }
-
-  expect slider_words(tab)[2] == "8 ribbons" and hardest_pull > 140
+  expect hardest_pull(tab, held_key: "down") > 140
+  expect slider_words(tab)[2] == "8 ribbons"
 }
 
 const sliders: List<Text> = ["Bridle knot", "Bow of the spars", "Tail", "Line to let out"]
@@ -277,14 +272,14 @@ test "however a slider is let go, and whichever had the focus, the arrows only m
       tab.focus(was_focused)
       handle(tab, slider, handling)
       words = slider_words(tab)
-      expect tab.attribute("Pause", "aria-pressed") == "true"
+      expect is_paused(tab)
       for key in ["down", "left", "up", "right"] {
         tab.press(key)
         expect slider_words(tab) == words
       }
 
       // Taking hold of the line ends a pause.
-      expect tab.attribute("Pause", "aria-pressed") == "false"
+      expect not is_paused(tab)
     }
   }
 }
@@ -304,7 +299,7 @@ test "a slider that's reached by Tab keeps the arrows, even after the one before
   tab.press("tab")
   tab.press("down")
   expect slider_words(tab)[2] == "4 ribbons" and tab.is_focused("Tail")
-  expect tab.attribute("Pause", "aria-pressed") == "true"
+  expect is_paused(tab)
 }
 
 const opening_words: List<Text> = ["at the middle mark", "5 cm deep", "5 ribbons", "20 lengths"]

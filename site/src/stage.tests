@@ -1,6 +1,6 @@
 // These read the picture back. To know where to look, they fly the same flight without a page.
 import test_tabs { BrowserTab, TestColor, becomes_true, css, role, wait }
-import ./helpers { Twin, is_paused, open_field, open_steady, open_touch_screen, wild }
+import ./helpers { Twin, is_paused, is_pressed, open_field, open_steady, open_touch_screen, wild }
 import ./paint/camera { Camera, Frame, Lens, Point, rightward }
 import ./paint/pen { scatter }
 import ./rules/bridle { Leg }
@@ -296,7 +296,7 @@ test "on a phone that's held sideways, a tap on Pause pauses and one on Hum turn
   (width, height) = each((915, 412), (932, 430), (915, 356), (844, 390))
   tab = open_touch_screen(width, height)
   for button in ["Pause", "Hum"] { tap_middle_of(tab, button) }
-  expect is_paused(tab) and tab.attribute("Hum", "aria-pressed") == "true"
+  expect is_paused(tab) and is_pressed(tab, "Hum")
 }
 
 // These have both sides of each size at which the layout changes.
@@ -347,11 +347,7 @@ test "one click presses a button that another's tooltip was covering" {
   wait(1s)
   tab.pointer_down()
   tab.pointer_up()
-  expect if to == "Gust" {
-    tab.is_disabled(to)
-  } else {
-    tab.attribute(to, "aria-pressed") == "true"
-  }
+  expect if to == "Gust" { tab.is_disabled(to) } else { is_pressed(tab, to) }
 }
 
 const tool_labels: List<Text> = ["Tug", "Gust", "Slow", "Pause", "Hum"]
