@@ -9,6 +9,14 @@ import ./rules/trim { Trim }
 // In its first five seconds this kite gets the air on its back, slackens each cord, and stalls.
 pub const wild = Setup { trim: Trim { knot: -20, bow: 50, tail: 0 }, wind: :fresh }
 
+// The frames from one look at the wild kite's cords to the next. At these moments the slack cords
+// are none, the lower, both upper ones, the lower with the air on the kite's back, the right and the
+// left. So a picture that confuses any two cords is caught.
+//
+// If the flight is retuned, fly `wild` in steps of 0.1 s and print which legs have no tension. Then
+// choose a moment with none slack, one with two, and one for each cord by itself.
+pub const frames_to_slack_cords = [10, 4, 7, 6, 9, 7]
+
 // Ten frames a second is the fewest at which the flight keeps up with the clock.
 pub fn open_field() -> BrowserTab {
   tab = open_tab("/")
@@ -86,9 +94,9 @@ pub fn hardest_pull(tab: BrowserTab, seconds: Int = 1, held_key: Str? = none) ->
 // A paused tab, and the same flight flown beside it, which says just what the tab should show.
 pub data Twin { tab: BrowserTab, setup: Setup, outing: Outing, camera: Camera }
 
-pub fn Twin.new(setup: Setup) -> Twin {
+pub fn Twin.new(setup: Setup, pixel_ratio: F64 = 2.0) -> Twin {
   tab = open_paused()
-  tab.resize(1280, 800, pixel_ratio: 2.0)
+  tab.resize(1280, 800, pixel_ratio: pixel_ratio)
   tab.type("Bridle knot", "{setup.trim.knot}")
   tab.type("Bow of the spars", "{setup.trim.bow}")
   tab.type("Tail", "{setup.trim.tail}")

@@ -1,6 +1,8 @@
 // These read the picture back. To know where to look, they fly the same flight without a page.
 import test_tabs { BrowserTab, TestColor, becomes_true, css, role, wait }
-import ./helpers { Twin, is_paused, is_pressed, open_field, open_steady, open_touch_screen, wild }
+import ./helpers {
+  Twin, frames_to_slack_cords, is_paused, is_pressed, open_field, open_touch_screen, wild,
+}
 import ./paint/camera { Camera, Frame, Lens, Point, rightward }
 import ./paint/pen { scatter }
 import ./rules/bridle { Leg }
@@ -13,16 +15,11 @@ import ./rules/vector { Vector }
 
 with test_tabs
 
-fn flown_like(tab: BrowserTab, setup: Setup, seconds: Int) -> (Outing, Lens) {
-  var outing = Outing(Setup {})
-  var camera = Camera(outing)
-  for _ in 0..seconds * 10 {
-    outing.advance_by(0.1, setup, Reach())
-    camera.follow(outing, 0.1)
-  }
-
-  box = tab.bounding_box(css("#sky"))
-  (outing, camera.lens(Frame { width: box.width, height: box.height }))
+// Other twins have a sharp screen, so these also check the picture on an ordinary one.
+fn twin_after(seconds: Int, setup: Setup = Setup {}) -> Twin {
+  var twin = Twin(setup, pixel_ratio: 1.0)
+  twin.fly(seconds * 10)
+  twin
 }
 
 // Whether any pixel within eight to the left or right of `point` matches.
@@ -39,9 +36,8 @@ fn is_gold(color: TestColor) -> Bool { color.r > 190 and color.g > 170 and color
 fn is_ink(color: TestColor) -> Bool { color.r < 90 and color.g < 110 and color.b < 125 }
 
 test "the kite is drawn where it is, and its line sags" {
-  tab = open_steady()
-  (outing, lens) = flown_like(tab, Setup {}, 18)
-  flight = outing.flight
+  twin = twin_after(18)
+  (tab, flight, lens) = (twin.tab, twin.outing.flight, twin.lens())
   expect has_near(tab, lens.project(flight.disk.position), color => is_red(color))
   expect not has_near(
     tab,
@@ -57,7 +53,7 @@ test "the kite is drawn where it is, and its line sags" {
 test "over the field too, a cord is straight and dark just when it pulls" {
   set_time_limit(2m)
   var twin = Twin(wild), lone_slack_cords = Set<Leg>()
-  for frames in [10, 4, 7, 6, 9, 7] {
+  for frames in frames_to_slack_cords {
     twin.fly(frames)
     (flight, lens) = (twin.outing.flight, twin.lens())
     knot = lens.project(flight.line.knot().position)
@@ -74,10 +70,10 @@ test "over the field too, a cord is straight and dark just when it pulls" {
 }
 
 test "a tug lights the bottom of the line first, and the top later" {
-  tab = open_steady()
-  (outing, lens) = flown_like(tab, Setup {}, 18)
-  low = lens.project(outing.flight.line.in_air[4].far_end.position)
-  high = lens.project(outing.flight.line.in_air[15].far_end.position)
+  twin = twin_after(18)
+  (tab, flight, lens) = (twin.tab, twin.outing.flight, twin.lens())
+  low = lens.project(flight.line.in_air[4].far_end.position)
+  high = lens.project(flight.line.in_air[15].far_end.position)
   expect not has_near(tab, low, color => is_gold(color))
 
   tab.click("Slow")
@@ -90,46 +86,42 @@ test "a tug lights the bottom of the line first, and the top later" {
 }
 
 test "a dancer leaves a pale path behind it" {
-  tab = open_field()
-  tab.click("Dancer")
-  wait(25s)
-  (outing, lens) = flown_like(tab, Setup { trim: Preset.dancer.trim }, 25)
+  twin = twin_after(25, setup: Setup { trim: Preset.dancer.trim })
+  (tab, outing, lens) = (twin.tab, twin.outing, twin.lens())
   turn = outing.history[120..300].min_by(sample => sample.position.x) else panic("it has a history")
   expect has_near(tab, lens.project(turn.position), color => color.r > 190 and color.b > 190)
 }
 
 test "the path is red where the kite was stalled" {
-  tab = open_field()
-  tab.click("Still")
-  wait(8s)
-  (outing, lens) = flown_like(tab, Setup { wind: :still }, 8)
+  twin = twin_after(8, setup: Setup { wind: :still })
+  (tab, outing, lens) = (twin.tab, twin.outing, twin.lens())
   earlier = outing.recent(3)[0]
   expect earlier.is_stalled
     and has_near(tab, lens.project(earlier.position), color => is_red(color))
 }
 
 test "a long tail is drawn down to its last ribbon" {
-  tab = open_field()
-  tab.click("Dragon")
-  wait(6s)
-  (outing, lens) = flown_like(tab, Setup { trim: Preset.dragon.trim }, 6)
+  twin = twin_after(6, setup: Setup { trim: Preset.dragon.trim })
+  (tab, outing, lens) = (twin.tab, twin.outing, twin.lens())
   ribbons = outing.flight.tail.ribbons
-
-  // The ribbon itself is looked for, since a frame's delay would move its paper bow out of the row.
   last_ribbon = lens.project((ribbons[14].position + ribbons[15].position) / 2.0)
   expect has_near(tab, last_ribbon, color => color.r > 200)
   expect not has_near(tab, last_ribbon + Point { x: 0.0, y: 30.0 }, color => color.r > 200)
 }
 
+// Whether the flyer's coat shows where it is with no pull or step.
+fn shows_flyer_at_rest(twin: Twin) -> Bool {
+  coat = twin.outing.flight.runner.footing().position + Vector { x: -0.25, y: 1.1, z: -0.3 }
+  has_near(twin.tab, twin.lens().project(coat), color => is_ink(color))
+}
+
 test "the flyer steps aside while an arrow is held, and back when it's let go or the tab is left" {
-  tab = open_field()
-  wait(3s)
-  (_, lens) = flown_like(tab, Setup {}, 3)
-  coat = lens.project(Vector { x: -0.25, y: 1.1, z: -0.3 })
-  expect has_near(tab, coat, color => is_ink(color))
+  var twin = twin_after(3)
+  tab = twin.tab
+  expect shows_flyer_at_rest(twin)
   tab.key_down("left")
-  wait(600ms)
-  expect not has_near(tab, coat, color => is_ink(color))
+  twin.fly(6, reach: Reach(step: -1.0))
+  expect not shows_flyer_at_rest(twin)
 
   if each(true, false) {
     tab.key_up("left")
@@ -138,9 +130,8 @@ test "the flyer steps aside while an arrow is held, and back when it's let go or
     tab.show()
   }
 
-  wait(600ms)
-  (_, later) = flown_like(tab, Setup {}, 4)
-  expect has_near(tab, later.project(Vector { x: -0.25, y: 1.1, z: -0.3 }), color => is_ink(color))
+  twin.fly(6)
+  expect shows_flyer_at_rest(twin)
 }
 
 fn is_plum(color: TestColor) -> Bool { color.r > color.g + 50 and color.b > color.g + 30 }
@@ -210,8 +201,7 @@ test "after two minutes on the move, the flyer and the kite are in view over gra
 
   // At this size the spars darken all of the painted sun.
   expect has_near(twin.tab, lens.project(flight.disk.position), color => color.r / 2 > color.g)
-  coat = flight.runner.footing().position + Vector { x: -0.25, y: 1.1, z: -0.3 }
-  expect has_near(twin.tab, lens.project(coat), color => is_ink(color))
+  expect shows_flyer_at_rest(twin)
 
   // This row is left of the flyer. Bare ground there is paler than 170.
   row = Point { x: 0.0, y: lens.horizon + 16.0 }

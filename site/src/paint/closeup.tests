@@ -1,5 +1,5 @@
 import test_tabs
-import ../helpers { Twin, wild }
+import ../helpers { Twin, frames_to_slack_cords, wild }
 
 with test_tabs
 
@@ -13,7 +13,7 @@ fn knot_in(twin: Twin) -> Point {
 test "the close-up draws a cord straight and dark just when it pulls" {
   set_time_limit(2m)
   var twin = Twin(wild), lone_slack_cords = Set<Leg>()
-  for frames in [10, 4, 7, 6, 9, 7] {
+  for frames in frames_to_slack_cords {
     twin.fly(frames)
     slack = Leg.all.filter(leg => twin.outing.flight.pull_of(leg).tension == 0.0)
     (profile, knot) = (profile_of(twin), knot_in(twin))
