@@ -1,7 +1,7 @@
 import test_tabs { BrowserTab, css, open_blank_tab, open_tab, wait }
 import ./helpers {
-  figure_in, hardest_pull, is_paused, is_pressed, mood_in, open_field, open_steady,
-  open_touch_screen,
+  advice_in, figure_in, hardest_pull, is_paused, is_pressed, mood_in, open_field, open_steady,
+  open_touch_screen, text_of,
 }
 
 with test_tabs
@@ -27,6 +27,29 @@ test "the kite climbs and settles, and the gauges agree with each other" {
   // carries.
   expect 12 <= figure_in(tab, "#at-kite") - figure_in(tab, "#at-hand") <= 18
   expect not tab.is_visible("Launch again")
+}
+
+test "README.md's first flight goes as it's shown, even for someone who dawdles" {
+  set_time_limit(5m)
+  dawdle = each(0s, 4s)
+  tab = open_field()
+  expect mood_in(tab) == "Up it goes"
+  wait(20s + dawdle)
+  expect mood_in(tab) == "Holding steady"
+  for (button, pause, mood) in [("Tug", 15s, "Holding steady"), ("Dancer", 25s, "Swooping")] {
+    tab.click(button)
+    wait(pause + dawdle)
+    expect mood_in(tab) == mood
+  }
+
+  for button in ["Climber", "Still", "Launch by hand"] { tab.click(button) }
+  wait(dawdle)
+  expect mood_in(tab) == "Ready" and advice_in(tab) == "Run, and your friend will let go."
+  tab.click("Run")
+  wait(21s + dawdle)
+  expect tab.is_visible("Out of breath")
+  wait(20s)
+  expect mood_in(tab) == "Down in the grass" and text_of(tab, "#best") == "35 s"
 }
 
 test "a tap, the button, Space, the down arrow and a drag each pull on the line" {
