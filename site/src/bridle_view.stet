@@ -12,8 +12,7 @@ pub view BridleView() {
   var slide = Slide()
 
   // The canvas hears each move before Slidable does. So when a move turns out to begin a drag, it's
-  // this place that's set, and not the one before. `set_knot` stops at the ends of the knot's
-  // range.
+  // this place that's set, and not the one before. `set_knot` keeps the knot within its range.
   fn aim_knot(event: PointerEvent) {
     hold = @slide.hold_of(event) else return
     pixels = event.client_x - hold.start.0

@@ -10,8 +10,8 @@ import ./rules/trim { Trim }
 pub const wild = Setup { trim: Trim { knot: -20, bow: 50, tail: 0 }, wind: :fresh }
 
 // The frames from one look at the wild kite's cords to the next. At these moments the slack cords
-// are none, the lower, both upper ones, the lower with the air on the kite's back, the right and the
-// left. So a picture that confuses any two cords is caught.
+// are none, the lower, both upper ones, the lower with the air on the kite's back, the right and
+// the left. So a picture that confuses any two cords is caught.
 //
 // If the flight is retuned, fly `wild` in steps of 0.1 s and print which legs have no tension. Then
 // choose a moment with none slack, one with two, and one for each cord by itself.

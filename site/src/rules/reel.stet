@@ -96,9 +96,8 @@ fn pace_in_flight(in_air: Int, wanted: Lengths, conditions: Conditions) -> Int? 
   if conditions.airflow.angle.abs() > brink_angle { creeping_pace } else { full_pace }
 }
 
-// Reeling such a kite faster than a creep, even just at the slow turns of its swoop, can feed that
-// until it crashes. Other trims are meant to dart, and take that risk so as not to have a slow
-// reel.
+// Reeling such a kite fast, even just at the slow turns of its swoop, can feed that until it
+// crashes. Other trims are meant to dart, and take that risk so as not to have a slow reel.
 fn is_climber_on_short_line(trim: Trim, in_air: Int) -> Bool {
   trim == Preset.climber.trim and in_air < short_line
 }
